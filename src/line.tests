@@ -1,0 +1,18 @@
+expect parse("web.hits:3|c") == Line { name: "web.hits", event: :count(3) }
+expect parse("web.hits:-3|c").event == :count(-3)
+
+test "a line needs a name, a value and a type" {
+  expect parse(each("hits", "hits:1", "hits|c", "hits|c:1")) fails :malformed
+  expect parse(each("hits:1|", "hits:1|C", "hits:1|c ", "hits:1|h")) fails :bad_type
+  expect parse(each("hits:|c", "hits:one|c", "hits: 1|c", "hits:1:2|c")) fails :bad_value
+}
+
+test "a name is 1 to 200 visible ASCII characters" {
+  name = each("a", "GET/users,region=eu", "n".repeat(200))
+  expect parse("{name}:1|c").name == name
+}
+
+test "any other name is rejected" {
+  name = each("", "a b", "a\tb", "a\rb", "a|b", "café", "n".repeat(201))
+  expect parse("{name}:1|c") fails :bad_name
+}
