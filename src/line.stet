@@ -1,11 +1,12 @@
-// Reads one StatsD line, `name:value|type`.
+// Reads one StatsD line, `name:value|type` or `name:value|type|@rate`.
+import ./amount { Amount, Rate, full_rate }
 
 const max_name_size = 200
 
 // Why a line wasn't accepted. Readers see these names.
-pub type Rejection = malformed | bad_name | bad_type | bad_value
+pub type Rejection = malformed | bad_name | bad_type | bad_value | bad_rate
 
-pub type Event = count(Int)
+pub type Event = count(value: Amount, rate: Rate)
 
 pub data Line { name: Str, event: Event }
 
@@ -16,15 +17,21 @@ fn parse_name(bytes: [u8]) -> Str? {
   bytes.utf8()
 }
 
-fn parse_event(kind: [u8], value: [u8]) -> Event fails Rejection {
+fn parse_rate(field: [u8]) -> Rate fails Rejection {
+  if field.has('|') { fail :malformed }
+  amount.parse_rate(field.strip_prefix("@") else fail :malformed) else fail :bad_rate
+}
+
+fn parse_event(kind: [u8], value: [u8], rate: Rate) -> Event fails Rejection {
   if kind != "c" { fail :bad_type }
-  :count(value.to_int() else fail :bad_value)
+  :count(amount.parse(value) else fail :bad_value, rate)
 }
 
 pub fn parse(bytes: [u8]) -> Line fails Rejection {
   (name_field, after_name) = bytes.cut(':')
   (value, after_value) = (after_name else fail :malformed).cut('|')
-  kind = after_value else fail :malformed
+  (kind, rate_field) = (after_value else fail :malformed).cut('|')
   name = parse_name(name_field) else fail :bad_name
-  Line { name, event: parse_event(kind, value) }
+  rate = if rate_field is some(field) { parse_rate(field) } else { full_rate }
+  Line { name, event: parse_event(kind, value, rate) }
 }

@@ -1,5 +1,7 @@
-expect parse("web.hits:3|c") == Line { name: "web.hits", event: :count(3) }
-expect parse("web.hits:-3|c").event == :count(-3)
+import ./amount { one }
+
+expect parse("web.hits:3|c") == Line { name: "web.hits", event: :count(3 * one, full_rate) }
+expect parse("web.hits:-0.5|c|@0.1").event == :count(-one / 2, full_rate / 10)
 
 test "a line needs a name, a value and a type" {
   expect parse(each("hits", "hits:1", "hits|c", "hits|c:1")) fails :malformed
@@ -15,4 +17,11 @@ test "a name is 1 to 200 visible ASCII characters" {
 test "any other name is rejected" {
   name = each("", "a b", "a\tb", "a\rb", "a|b", "café", "n".repeat(201))
   expect parse("{name}:1|c") fails :bad_name
+}
+
+test "only a rate may follow the type" {
+  expect parse(each("hits:1|c|@", "hits:1|c|@0", "hits:1|c|@2")) fails :bad_rate
+  expect parse(
+    each("hits:1|c|", "hits:1|c|0.1", "hits:1|c|#a:b", "hits:1|c|@1|@1")
+  ) fails :malformed
 }

@@ -1,0 +1,76 @@
+// Exact decimal numbers. In floating point, 0.7 sampled at 0.1 would add 6.999999999999999.
+
+const amount_places = 6
+const rate_places = 18
+
+pub const one: i128 = 1_000_000
+pub const max_amount: i128 = 100_000_000_000_000_000_000 * one  // 10^20 holds any 64-bit count.
+
+// A number, in millionths.
+pub type Amount = i128 where -max_amount <= it <= max_amount
+
+// The fraction of events that were sampled, in parts of `full_rate`.
+pub type Rate = i128 where 1 <= it <= full_rate
+pub const full_rate: i128 = 1_000_000_000_000_000_000
+
+// Clients print floats in their language's own way, such as `1e-05`. No float needs more than this.
+type Exponent = Int where -999 <= it <= 999
+
+fn split_exponent(bytes: [u8]) -> ([u8], Exponent)? {
+  at = bytes.find_where(byte => byte is 'e' | 'E') else return (bytes, 0)
+  (bytes[..at], try Exponent.of(try bytes[at + 1..].to_int()))
+}
+
+// Reads a number that has no sign, as a count of 10^-places. A half is rounded up.
+fn parse_magnitude(bytes: [u8], places: u8) -> Amount? {
+  (mantissa, exponent) = try split_exponent(bytes)
+  (whole, after_point) = mantissa.cut('.')
+  fraction = after_point else mantissa[..0]
+  if whole.is_empty() and fraction.is_empty() { return none }
+
+  // How many more digits there are down to the last place. The one after that decides the rounding.
+  var places_left = whole.size + exponent + places, units: Amount = 0
+  for part in [whole, fraction] {
+    for byte in part {
+      digit = try byte.to_digit(10)
+      if places_left > 0 { units = try Amount.of(units * 10 + digit) }
+      if places_left == 0 and digit >= 5 { units = try Amount.of(units + 1) }
+      places_left -= 1
+    }
+  }
+
+  while places_left > 0 and units != 0 {
+    units = try Amount.of(units * 10)
+    places_left -= 1
+  }
+
+  units
+}
+
+// Returns none if it isn't a number, or is too large.
+pub fn parse(bytes: [u8]) -> Amount? {
+  if bytes.strip_prefix("-") is some(rest) { return -(try parse_magnitude(rest, amount_places)) }
+  parse_magnitude(bytes.strip_prefix("+") else bytes, amount_places)
+}
+
+pub fn parse_rate(bytes: [u8]) -> Rate? { Rate.of(try parse_magnitude(bytes, rate_places)) }
+
+// Estimates the whole from the part that was sampled, to the nearest millionth. Returns none if
+// that's too large.
+pub fn scale(value: Amount, rate: Rate) -> Amount? {
+  Amount.of(try value.mul_div(full_rate, rate, :half_even))
+}
+
+// Writes a plain decimal, with no trailing zeros.
+pub fn text(value: Amount) -> Text {
+  sign = if value < 0 { "-" } else { "" }
+  whole = value.abs() / one
+  var fraction = Int(value.abs() % one), places = amount_places
+  if fraction == 0 { return "{sign}{whole}" }
+  while fraction % 10 == 0 {
+    fraction /= 10
+    places -= 1
+  }
+
+  "{sign}{whole}.{fraction.zero_pad(places)}"
+}
