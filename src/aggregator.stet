@@ -1,17 +1,31 @@
-// Takes in datagrams, and keeps the tally of their lines. Nothing here waits.
+// Sorts each datagram's lines into the open interval, keeps their tally, and closes the interval
+// when its time is up. Nothing here waits or reads a clock: a time is how long the server has run.
+import ./interval { Interval }
 import ./line { Rejection }
 
 pub shared port Intake = Aggregator { add_datagram, current_tally }
 
+pub type Length = Duration where 1s <= it <= 1h, "must be from 1s to 1h"
+
 // How many lines have been accepted and rejected since the server started.
 pub data Tally { accepted: Int = 0, rejected: Map<Rejection, Int> = Map() }
 
-pub type Aggregator { tally: Tally = Tally {} }
+pub type Aggregator { length: Length, open: Interval = Interval.new(), tally: Tally = Tally {} }
 
-pub fn Aggregator.new() -> Aggregator { Aggregator {} }
+pub fn Aggregator.new(length: Length) -> Aggregator { Aggregator { length } }
+
+// Closes and returns the open interval, if its time is up. If the process was suspended for whole
+// intervals, their numbers are skipped, since it can't say that they were quiet.
+pub fn Aggregator.advance(edit self, now: Duration) -> Interval? {
+  number = now / @length
+  if number <= @open.number { return none }
+  next = @open.successor(number)
+  replace(edit @open, next)
+}
 
 fn Aggregator.add_line(edit self, bytes: [u8]) {
-  _ = line.parse(bytes) catch reason {
+  @open.add(line.parse(bytes)) catch reason {
+    @open.note_rejection()
     @tally.rejected.increment(reason)
     return
   }

@@ -4,7 +4,7 @@ import ./amount { Amount, Rate, full_rate }
 const max_name_size = 200
 
 // Why a line wasn't accepted. Readers see these names.
-pub type Rejection = malformed | bad_name | bad_type | bad_value | bad_rate
+pub type Rejection = malformed | bad_name | bad_type | bad_value | bad_rate | overflow
 
 pub type Event = count(value: Amount, rate: Rate)
 

@@ -1,4 +1,4 @@
-// statsd --udp HOST:PORT --tcp HOST:PORT
+// statsd --udp HOST:PORT --tcp HOST:PORT [--interval 10s]
 //
 // Applications send StatsD lines to the UDP port, and readers fetch the results from the TCP port.
 
@@ -6,21 +6,22 @@ import cli
 import net
 import tasks
 import server/listener
-import ./aggregator { Aggregator, Intake }
+import ./aggregator { Aggregator, Intake, Length }
 import ./collector
 import ./talk
 
 // Folds StatsD lines into fixed intervals.
 data Options is cli.Cli {
-  udp: net.Address,  // where applications send lines
-  tcp: net.Address,  // where readers connect
+  udp: net.Address,        // where applications send lines
+  tcp: net.Address,        // where readers connect
+  interval: Length = 10s,  // how long each interval lasts
 }
 
 // The exit code is 2 for a bad option, and 1 for any other failure.
 fn main() {
-  Options { udp, tcp } = cli.read<Options>("statsd")
+  Options { udp, tcp, interval } = cli.read<Options>("statsd")
   socket = net.listen_udp(udp.host, udp.port)
-  with Intake = Aggregator.new() {
+  with Intake = Aggregator.new(interval) {
     has_listened = listener.serve(
       tcp.host,
       tcp.port,

@@ -30,6 +30,7 @@ test "the tally has each line of a partly bad datagram" {
       rejected bad_type 1
       rejected bad_value 2
       rejected bad_rate 0
+      rejected overflow 0
       end
 
       """

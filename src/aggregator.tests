@@ -1,0 +1,24 @@
+import ./amount { one }
+
+test "a line on a boundary belongs to the interval that starts there" {
+  var state = Aggregator.new(10s)
+  expect state.advance(10s - 1us) is none
+  state.add_datagram("early:1|c\nbad")
+  first = state.advance(10s) else panic("its time is up")
+  state.add_datagram("late:1|c")
+  expect state.advance(10s) is none
+  second = state.advance(20s) else panic("its time is up")
+
+  expect (first.number, first.accepted, first.rejected) == (0, 1, 1)
+  expect first.counters == Map.of_pairs([("early", one)])
+  expect (second.number, second.accepted, second.rejected) == (1, 1, 0)
+  expect second.counters == Map.of_pairs([("late", one)])
+}
+
+test "a long pause loses no line, and doesn't shift the boundaries" {
+  var state = Aggregator.new(10s)
+  state.add_datagram("hits:1|c")
+  expect state.advance(24h + 3s) is some(first) and first.number == 0 and first.accepted == 1
+  expect state.advance(24h + 9s) is none
+  expect state.advance(24h + 10s) is some(next) and next.number == 8640 and next.accepted == 0
+}

@@ -1,0 +1,32 @@
+// What has been gathered in one interval, and how each line changes it.
+import ./amount { Amount, Rate }
+import ./line { Line, Rejection }
+
+pub type Interval {
+  pub readonly number: Int = 0,
+  pub readonly accepted: Int = 0,
+  pub readonly rejected: Int = 0,
+  pub readonly counters: Map<Text, Amount> = Map(),
+}
+
+pub fn Interval.new() -> Interval { Interval {} }
+
+// Returns the interval that follows this one, before any line has reached it.
+pub fn Interval.successor(self, number: Int) -> Interval { Interval { number } }
+
+fn Interval.count(edit self, name: Str, value: Amount, rate: Rate) fails Rejection {
+  scaled = amount.scale(value, rate) else fail :overflow
+  total = Amount.of((@counters.get(name) else 0) + scaled) else fail :overflow
+  @counters[name] = total
+}
+
+// A line that's rejected changes nothing.
+pub fn Interval.add(edit self, input: Line) fails Rejection {
+  match input.event {
+    :count(value, rate) => @count(input.name, value, rate)
+  }
+
+  @accepted += 1
+}
+
+pub fn Interval.note_rejection(edit self) { @rejected += 1 }
