@@ -3,7 +3,7 @@
 import ./interval { Interval }
 import ./line { Rejection }
 
-pub shared port Intake = Aggregator { add_datagram, current_tally }
+pub shared port Intake = Aggregator { open_until, span_of, advance, add_datagram, current_tally }
 
 pub type Length = Duration where 1s <= it <= 1h, "must be from 1s to 1h"
 
@@ -13,6 +13,13 @@ pub data Tally { accepted: Int = 0, rejected: Map<Rejection, Int> = Map() }
 pub type Aggregator { length: Length, open: Interval = Interval.new(), tally: Tally = Tally {} }
 
 pub fn Aggregator.new(length: Length) -> Aggregator { Aggregator { length } }
+
+// Returns when the interval with this number starts and ends.
+pub fn Aggregator.span_of(self, number: Int) -> (Duration, Duration) {
+  (@length * number, @length * number + @length)
+}
+
+pub fn Aggregator.open_until(self) -> Duration { @span_of(@open.number).1 }
 
 // Closes and returns the open interval, if its time is up. If the process was suspended for whole
 // intervals, their numbers are skipped, since it can't say that they were quiet.

@@ -1,24 +1,61 @@
-// Reads datagrams from the UDP socket. It never replies, so no application has anything to wait
-// for.
+// Reads datagrams from the UDP socket, and publishes each interval when it ends. It never replies,
+// so no application has anything to wait for.
+import cores
 import net
+import queue
 import tasks
 import ./aggregator { Intake }
+import ./history { Archive }
+import ./report { Closed }
 
 // No UDP datagram is larger, so none is dropped for its size.
 const max_datagram_size = 65_536
 
-// Runs until it's canceled.
-pub fn run(socket: net.Socket) {
+// One task both reads lines and closes intervals, so a late timer can't put a line in the wrong
+// one.
+fn receive(socket: net.Socket, hand_over: fn(take Closed)) {
+  started = Clock.monotonic()
   var datagram = List<u8>()
   datagram.reserve(max_datagram_size + 1)  // Spare room makes receiving twice as fast.
 
   // Yielding gives readers their turn during a flood.
   while tasks.yield_now() {
     datagram.clear()
-    match Udp.receive(socket, edit datagram, max_datagram_size) {
-      :ok(_, _) => Intake.add_datagram(datagram)
-      :timed_out | :canceled | :refused => {}
+    time_left = Intake.open_until() - (Clock.monotonic() - started)
+    match tasks.limit_waits(
+      time_left,
+      () => Udp.receive(socket, edit datagram, max_datagram_size),
+    ) {
+      :ok(_, _) | :timed_out | :canceled | :refused => {}
       :closed | :malformed => panic("the UDP socket failed")
     }
+
+    now = Clock.monotonic() - started
+    if Intake.advance(now) is some(contents) {
+      // The calendar only labels an interval, so setting the date can't stretch or repeat one.
+      (start, end) = Intake.span_of(contents.number)
+      origin = Clock.now() - now
+      hand_over(Closed { contents, start: origin + start, end: origin + end })
+    }
+
+    Intake.add_datagram(datagram)
   }
+}
+
+// Sorting and printing a large interval is slow, so another thread does it while lines keep coming.
+fn publish(closed: Closed) {
+  text = cores.compute(() => Frozen.of(report.render(closed))) else return  // It's shutting down.
+  Archive.add(text)
+}
+
+// Runs until it's canceled.
+pub fn run(socket: net.Socket) {
+  queue.Queue<Closed>.new(1).with_handle(unpublished => {
+    _ = tasks.all(
+      () => receive(socket, closed => { _ = queue.put(unpublished, closed) }),
+      () => {
+        while queue.pop(unpublished) is :ok(closed) { publish(closed) }
+      },
+    )
+  })
 }

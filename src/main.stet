@@ -1,4 +1,4 @@
-// statsd --udp HOST:PORT --tcp HOST:PORT [--interval 10s]
+// statsd --udp HOST:PORT --tcp HOST:PORT [--interval 10s] [--keep 60]
 //
 // Applications send StatsD lines to the UDP port, and readers fetch the results from the TCP port.
 
@@ -8,6 +8,7 @@ import tasks
 import server/listener
 import ./aggregator { Aggregator, Intake, Length }
 import ./collector
+import ./history { Archive, History, Keep }
 import ./talk
 
 // Folds StatsD lines into fixed intervals.
@@ -15,13 +16,14 @@ data Options is cli.Cli {
   udp: net.Address,        // where applications send lines
   tcp: net.Address,        // where readers connect
   interval: Length = 10s,  // how long each interval lasts
+  keep: Keep = 60,         // how many intervals readers can fetch
 }
 
 // The exit code is 2 for a bad option, and 1 for any other failure.
 fn main() {
-  Options { udp, tcp, interval } = cli.read<Options>("statsd")
+  Options { udp, tcp, interval, keep } = cli.read<Options>("statsd")
   socket = net.listen_udp(udp.host, udp.port)
-  with Intake = Aggregator.new(interval) {
+  with Intake = Aggregator.new(interval), Archive = History.new(keep) {
     has_listened = listener.serve(
       tcp.host,
       tcp.port,

@@ -1,11 +1,16 @@
 // These tests run the real main on a simulated network and clock, so a wait takes no time and a
 // race can be repeated.
-import server/scenarios { checkpoint, send_sigterm, udp_connect_to, write_bytes }
+import time
+import server/scenarios {
+  checkpoint, move_clock, run_command, send_sigterm, udp_connect_to, wait, write_bytes,
+}
 
 with scenarios
 
-fn with_server(scenario: fn()) {
-  scenarios.run(main, settings: ["--udp", "127.0.0.1:8125", "--tcp", "127.0.0.1:8090"], scenario)
+const addresses = "--udp 127.0.0.1:8125 --tcp 127.0.0.1:8090"
+
+fn with_server(options: Str = "", scenario: fn()) {
+  scenarios.run(main, settings: "{addresses} {options}".words().list(), scenario)
 }
 
 // Sends one datagram, which is never answered.
@@ -17,6 +22,69 @@ fn fire(datagram: [u8], application: Str = "app") {
 // Sends a command on a connection that stays open, and returns the reply.
 fn ask(command: Str, reader: Str = "reader") -> Text {
   write_bytes(reader, "{command}\n", 1s).bytes().utf8_lossy()
+}
+
+// Returns the lines of a reply, with the dates left out of its headings.
+fn undated(reply: Str) -> List<Text> {
+  reply.lines().map(text => text.words().filter(word => not word.contains("=2027-")).join(" "))
+}
+
+// Reads a field such as `start=` from the latest interval's heading.
+fn latest_date(field: Str) -> Moment {
+  reply = ask("recent")
+  date = reply.words().filter_map(word => word.strip_prefix(field)).first() else panic("no date")
+  time.parse(date) else panic("a bad date")
+}
+
+test "a reader gets each interval once it has ended" {
+  with_server(() => {
+    fire("views:1|c\nhits:2|c\nbad\nhits:3|c|@0.1")
+    expect ask("recent") == "end\n"
+    wait(10s)
+    fire("hits:1|c")
+    wait(20s)
+    expect undated(ask("recent 9")) == [
+      "interval 0 accepted=3 rejected=1",
+      "counter hits 32",
+      "counter views 1",
+      "interval 1 accepted=1 rejected=0",
+      "counter hits 1",
+      "interval 2 accepted=0 rejected=0",
+      "end",
+    ]
+    expect undated(ask("recent")) == ["interval 2 accepted=0 rejected=0", "end"]
+    expect ask("recent 0") == "end\n"
+  })
+}
+
+test "the options set the length of an interval, and how many are kept" {
+  with_server("--interval 2s --keep 2", () => {
+    wait(9s)
+    expect undated(ask("recent 9"))
+      == ["interval 2 accepted=0 rejected=0", "interval 3 accepted=0 rejected=0", "end"]
+  })
+}
+
+test "an option that's out of range is refused" {
+  scenarios.run(main, autostart: false, () => {
+    option = each("--interval 0s", "--interval 2h", "--keep 0")
+    expect run_command("{addresses} {option}").exit_code == 2
+  })
+}
+
+test "setting the date changes the labels, and not the intervals" {
+  with_server(() => {
+    wait(11s)
+    first_end = latest_date("end=")
+    expect first_end - latest_date("start=") == 10s
+
+    fire("hits:1|c")
+    jump = each(-1h, 0s, 1h)
+    move_clock(jump)
+    wait(10s)
+    expect undated(ask("recent")) == ["interval 1 accepted=1 rejected=0", "counter hits 1", "end"]
+    expect latest_date("start=") == first_end + jump
+  })
 }
 
 test "the tally has each line of a partly bad datagram" {
@@ -39,7 +107,11 @@ test "the tally has each line of a partly bad datagram" {
 
 test "a bad command closes the connection" {
   with_server(() => {
-    reply = write_bytes("reader", "{each("", "hits:1|c", "x".repeat(300))}\nrejected\n", 1s)
+    reply = write_bytes(
+      "reader",
+      "{each("", "hits:1|c", "recent -1", "recent 1 2", "x".repeat(300))}\nrejected\n",
+      1s,
+    )
     expect reply.bytes() == "error bad command\n"
     expect reply.is_closed()
   })

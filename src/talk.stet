@@ -2,6 +2,7 @@
 import net
 import server/listener
 import ./aggregator { Intake, Tally }
+import ./history { Archive }
 import ./line { Rejection }
 
 const max_command_size = 256
@@ -11,10 +12,12 @@ pub const options: listener.Options = listener.Options {
   files_per_connection: 0,
 }
 
-type Command = rejected
+type Command = recent(count: Size) | rejected
 
 fn parse_command(bytes: [u8]) -> Command? {
   match (try bytes.utf8()).words().list() {
+    ["recent"] => :recent(1)
+    ["recent", count] => :recent(try Size.of(try count.parse_digits(10)))
     ["rejected"] => :rejected
     else => none
   }
@@ -37,8 +40,11 @@ pub fn handle_connection(edit connection: listener.Connection) {
     // A bad line closes the connection, since the client may be speaking some other protocol.
     command = parse_command(request) else return connection.send("error bad command\n")
     match command {
-      :rejected => connection.send("{tally_text(Intake.current_tally())}end\n")
+      :recent(count) => for report in Archive.recent(count) { connection.send(report.value) }
+      :rejected => connection.send(tally_text(Intake.current_tally()))
     }
+
+    connection.send("end\n")
   }
 }
 
