@@ -7,12 +7,13 @@ pub type Interval {
   pub readonly accepted: Int = 0,
   pub readonly rejected: Int = 0,
   pub readonly counters: Map<Text, Amount> = Map(),
+  pub readonly gauges: Map<Text, Amount> = Map(),
 }
 
 pub fn Interval.new() -> Interval { Interval {} }
 
 // Returns the interval that follows this one, before any line has reached it.
-pub fn Interval.successor(self, number: Int) -> Interval { Interval { number } }
+pub fn Interval.successor(self, number: Int) -> Interval { Interval { number, gauges: @gauges } }
 
 fn Interval.count(edit self, name: Str, value: Amount, rate: Rate) fails Rejection {
   scaled = amount.scale(value, rate) else fail :overflow
@@ -20,10 +21,18 @@ fn Interval.count(edit self, name: Str, value: Amount, rate: Rate) fails Rejecti
   @counters[name] = total
 }
 
+fn Interval.set_gauge(edit self, name: Str, level: Amount) { @gauges[name] = level }
+
+fn Interval.move_gauge(edit self, name: Str, change: Amount) fails Rejection {
+  @set_gauge(name, Amount.of((@gauges.get(name) else 0) + change) else fail :overflow)
+}
+
 // A line that's rejected changes nothing.
 pub fn Interval.add(edit self, input: Line) fails Rejection {
   match input.event {
     :count(value, rate) => @count(input.name, value, rate)
+    :set_gauge(level) => @set_gauge(input.name, level)
+    :move_gauge(change) => @move_gauge(input.name, change)
   }
 
   @accepted += 1

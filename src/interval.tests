@@ -24,3 +24,14 @@ test "a line that would overflow a counter is rejected" {
   var gathered = interval_of(["high:1e20|c", "low:-1e20|c"])
   gathered.expect_rejection(each("high:1|c", "low:-1|c", "new:1e20|c|@0.5"), :overflow)
 }
+
+test "a gauge is set or moved, and keeps its level" {
+  gathered = interval_of(["a:9|g", "a:5|g", "a:+2|g", "a:-0.5|g", "b:-3|g", "a:1|c"])
+  expect gathered.gauges == Map.of_pairs([("a", 13 * one / 2), ("b", -3 * one)])
+  expect gathered.successor(1) == Interval { number: 1, gauges: gathered.gauges }
+}
+
+test "a line that would overflow a gauge is rejected" {
+  var gathered = interval_of(["high:1e20|g", "low:-1e20|g"])
+  gathered.expect_rejection(each("high:+1|g", "low:-1|g"), :overflow)
+}

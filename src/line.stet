@@ -6,7 +6,7 @@ const max_name_size = 200
 // Why a line wasn't accepted. Readers see these names.
 pub type Rejection = malformed | bad_name | bad_type | bad_value | bad_rate | overflow
 
-pub type Event = count(value: Amount, rate: Rate)
+pub type Event = count(value: Amount, rate: Rate) | set_gauge(Amount) | move_gauge(Amount)
 
 pub data Line { name: Str, event: Event }
 
@@ -22,9 +22,18 @@ fn parse_rate(field: [u8]) -> Rate fails Rejection {
   amount.parse_rate(field.strip_prefix("@") else fail :malformed) else fail :bad_rate
 }
 
+fn parse_amount(value: [u8]) -> Amount fails Rejection { amount.parse(value) else fail :bad_value }
+
+fn has_sign(value: [u8]) -> Bool { value.starts_with("+") or value.starts_with("-") }
+
+// Clients may put a rate on any line, but it only scales counts.
 fn parse_event(kind: [u8], value: [u8], rate: Rate) -> Event fails Rejection {
-  if kind != "c" { fail :bad_type }
-  :count(amount.parse(value) else fail :bad_value, rate)
+  match kind {
+    "c" => :count(parse_amount(value), rate)
+    "g" if has_sign(value) => :move_gauge(parse_amount(value))
+    "g" => :set_gauge(parse_amount(value))
+    else => fail :bad_type
+  }
 }
 
 pub fn parse(bytes: [u8]) -> Line fails Rejection {

@@ -25,3 +25,9 @@ test "only a rate may follow the type" {
     each("hits:1|c|", "hits:1|c|0.1", "hits:1|c|#a:b", "hits:1|c|@1|@1")
   ) fails :malformed
 }
+
+test "a sign moves a gauge, and a bare number sets it" {
+  expect parse(each("depth:4|g", "depth:4|g|@0.1", "depth:40e-1|g")).event == :set_gauge(4 * one)
+  expect parse("depth:+4|g").event == :move_gauge(4 * one)
+  expect parse("depth:-4|g").event == :move_gauge(-4 * one)
+}

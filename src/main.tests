@@ -57,6 +57,17 @@ test "a reader gets each interval once it has ended" {
   })
 }
 
+test "a gauge keeps its level through a quiet interval" {
+  with_server(() => {
+    fire("depth:7|g\nhits:1|c")
+    wait(20s)
+    expect undated(ask("recent")) == ["interval 1 accepted=0 rejected=0", "gauge depth 7", "end"]
+    fire("depth:-2|g")
+    wait(10s)
+    expect undated(ask("recent")) == ["interval 2 accepted=1 rejected=0", "gauge depth 5", "end"]
+  })
+}
+
 test "the options set the length of an interval, and how many are kept" {
   with_server("--interval 2s --keep 2", () => {
     wait(9s)

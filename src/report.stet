@@ -13,13 +13,19 @@ fn add_heading(edit text: Text, closed: Closed) {
   text.add(" accepted={contents.accepted} rejected={contents.rejected}\n")
 }
 
+// Adds a line for each metric, in order of name.
+fn add_metrics<T>(edit text: Text, kind: Str, metrics: Map<Text, T>, describe: fn(T) -> Text) {
+  var lines = List<Text>()
+  for name, metric in metrics { lines.push("{kind} {name} {describe(metric)}\n") }
+  lines.sort()
+  for each in lines { text.add(each) }
+}
+
 pub fn render(closed: Closed) -> Text {
   contents = closed.contents
   var text = ""
   add_heading(edit text, closed)
-  for name in contents.counters.keys().sorted() {
-    text.add("counter {name} {amount.text(contents.counters[name])}\n")
-  }
-
+  add_metrics(edit text, "counter", contents.counters, total => amount.text(total))
+  add_metrics(edit text, "gauge", contents.gauges, level => amount.text(level))
   text
 }
