@@ -8,6 +8,7 @@ pub type Interval {
   pub readonly rejected: Int = 0,
   pub readonly counters: Map<Text, Amount> = Map(),
   pub readonly gauges: Map<Text, Amount> = Map(),
+  pub readonly sets: Map<Text, Set<List<u8>>> = Map(),
 }
 
 pub fn Interval.new() -> Interval { Interval {} }
@@ -27,12 +28,17 @@ fn Interval.move_gauge(edit self, name: Str, change: Amount) fails Rejection {
   @set_gauge(name, Amount.of((@gauges.get(name) else 0) + change) else fail :overflow)
 }
 
+fn Interval.add_member(edit self, name: Str, member: [u8]) {
+  @sets.get_or_insert(name, Set()).add(member)
+}
+
 // A line that's rejected changes nothing.
 pub fn Interval.add(edit self, input: Line) fails Rejection {
   match input.event {
     :count(value, rate) => @count(input.name, value, rate)
     :set_gauge(level) => @set_gauge(input.name, level)
     :move_gauge(change) => @move_gauge(input.name, change)
+    :member(member) => @add_member(input.name, member)
   }
 
   @accepted += 1

@@ -35,3 +35,10 @@ test "a line that would overflow a gauge is rejected" {
   var gathered = interval_of(["high:1e20|g", "low:-1e20|g"])
   gathered.expect_rejection(each("high:+1|g", "low:-1|g"), :overflow)
 }
+
+test "a set has each member once, and starts again empty" {
+  gathered = interval_of(["a:ann|s", "a:Ann|s", "a:ann|s|@0.1", "b:ann|s", "b:1|s", "b:1.0|s"])
+  expect gathered.sets["a"].size == 2 and gathered.sets["b"].size == 3
+  expect gathered.accepted == 6
+  expect gathered.successor(1) == Interval { number: 1 }
+}

@@ -2,11 +2,16 @@
 import ./amount { Amount, Rate, full_rate }
 
 const max_name_size = 200
+const max_member_size = 200
 
 // Why a line wasn't accepted. Readers see these names.
 pub type Rejection = malformed | bad_name | bad_type | bad_value | bad_rate | overflow
 
-pub type Event = count(value: Amount, rate: Rate) | set_gauge(Amount) | move_gauge(Amount)
+pub type Event =
+  | count(value: Amount, rate: Rate)
+  | set_gauge(Amount)
+  | move_gauge(Amount)
+  | member([u8])
 
 pub data Line { name: Str, event: Event }
 
@@ -32,6 +37,7 @@ fn parse_event(kind: [u8], value: [u8], rate: Rate) -> Event fails Rejection {
     "c" => :count(parse_amount(value), rate)
     "g" if has_sign(value) => :move_gauge(parse_amount(value))
     "g" => :set_gauge(parse_amount(value))
+    "s" => if 1 <= value.size <= max_member_size { :member(value) } else { fail :bad_value }
     else => fail :bad_type
   }
 }

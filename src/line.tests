@@ -31,3 +31,9 @@ test "a sign moves a gauge, and a bare number sets it" {
   expect parse("depth:+4|g").event == :move_gauge(4 * one)
   expect parse("depth:-4|g").event == :move_gauge(-4 * one)
 }
+
+test "a set's member is 1 to 200 bytes" {
+  member = each("ann", "::1", "José Díaz", "m".repeat(200))
+  expect parse("users:{member}|s").event == :member(member.bytes)
+  expect parse(each("users:|s", "users:{"m".repeat(201)}|s")) fails :bad_value
+}

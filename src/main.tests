@@ -68,6 +68,18 @@ test "a gauge keeps its level through a quiet interval" {
   })
 }
 
+test "a set counts its distinct members in each interval" {
+  with_server(() => {
+    fire("users:ann|s\nusers:bo|s")
+    fire("users:ann|s")
+    wait(10s)
+    expect undated(ask("recent")) == ["interval 0 accepted=3 rejected=0", "set users 2", "end"]
+    fire("users:ann|s")
+    wait(10s)
+    expect undated(ask("recent")) == ["interval 1 accepted=1 rejected=0", "set users 1", "end"]
+  })
+}
+
 test "the options set the length of an interval, and how many are kept" {
   with_server("--interval 2s --keep 2", () => {
     wait(9s)

@@ -27,5 +27,6 @@ pub fn render(closed: Closed) -> Text {
   add_heading(edit text, closed)
   add_metrics(edit text, "counter", contents.counters, total => amount.text(total))
   add_metrics(edit text, "gauge", contents.gauges, level => amount.text(level))
+  add_metrics(edit text, "set", contents.sets, members => "{members.size}")
   text
 }
