@@ -1,6 +1,7 @@
 // What has been gathered in one interval, and how each line changes it.
 import ./amount { Amount, Rate }
 import ./line { Line, Rejection }
+import ./timer { Timer, Timing }
 
 pub type Interval {
   pub readonly number: Int = 0,
@@ -8,6 +9,7 @@ pub type Interval {
   pub readonly rejected: Int = 0,
   pub readonly counters: Map<Text, Amount> = Map(),
   pub readonly gauges: Map<Text, Amount> = Map(),
+  pub readonly timers: Map<Text, Timer> = Map(),
   pub readonly sets: Map<Text, Set<List<u8>>> = Map(),
 }
 
@@ -16,9 +18,12 @@ pub fn Interval.new() -> Interval { Interval {} }
 // Returns the interval that follows this one, before any line has reached it.
 pub fn Interval.successor(self, number: Int) -> Interval { Interval { number, gauges: @gauges } }
 
+fn add_sampled(total: Amount, value: Amount, rate: Rate) -> Amount? {
+  Amount.of(total + (try amount.scale(value, rate)))
+}
+
 fn Interval.count(edit self, name: Str, value: Amount, rate: Rate) fails Rejection {
-  scaled = amount.scale(value, rate) else fail :overflow
-  total = Amount.of((@counters.get(name) else 0) + scaled) else fail :overflow
+  total = add_sampled(@counters.get(name) else 0, value, rate) else fail :overflow
   @counters[name] = total
 }
 
@@ -26,6 +31,13 @@ fn Interval.set_gauge(edit self, name: Str, level: Amount) { @gauges[name] = lev
 
 fn Interval.move_gauge(edit self, name: Str, change: Amount) fails Rejection {
   @set_gauge(name, Amount.of((@gauges.get(name) else 0) + change) else fail :overflow)
+}
+
+fn Interval.time(edit self, name: Str, timing: Timing, rate: Rate) fails Rejection {
+  count = add_sampled(@timers.get(name)?.count else 0, amount.one, rate) else fail :overflow
+  edit entry = @timers.get_or_insert(name, Timer {})
+  entry.count = count
+  entry.timings.push(timing)
 }
 
 fn Interval.add_member(edit self, name: Str, member: [u8]) {
@@ -38,6 +50,7 @@ pub fn Interval.add(edit self, input: Line) fails Rejection {
     :count(value, rate) => @count(input.name, value, rate)
     :set_gauge(level) => @set_gauge(input.name, level)
     :move_gauge(change) => @move_gauge(input.name, change)
+    :time(timing, rate) => @time(input.name, timing, rate)
     :member(member) => @add_member(input.name, member)
   }
 

@@ -42,3 +42,14 @@ test "a set has each member once, and starts again empty" {
   expect gathered.accepted == 6
   expect gathered.successor(1) == Interval { number: 1 }
 }
+
+test "a timer keeps each timing, scales only its count, and starts again empty" {
+  gathered = interval_of(["db:3|ms", "db:2|ms|@0.1"])
+  expect gathered.timers["db"] == Timer { count: 11 * one, timings: [3_000_000, 2_000_000] }
+  expect gathered.successor(1) == Interval { number: 1 }
+}
+
+test "a line that would overflow a timer's count is rejected" {
+  var gathered = interval_of(List<Str>.filled(100, "db:1|ms|@1e-18"))
+  gathered.expect_rejection("db:1|ms", :overflow)
+}

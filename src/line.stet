@@ -1,5 +1,6 @@
 // Reads one StatsD line, `name:value|type` or `name:value|type|@rate`.
 import ./amount { Amount, Rate, full_rate }
+import ./timer { Timing }
 
 const max_name_size = 200
 const max_member_size = 200
@@ -11,6 +12,7 @@ pub type Event =
   | count(value: Amount, rate: Rate)
   | set_gauge(Amount)
   | move_gauge(Amount)
+  | time(timing: Timing, rate: Rate)
   | member([u8])
 
 pub data Line { name: Str, event: Event }
@@ -37,6 +39,7 @@ fn parse_event(kind: [u8], value: [u8], rate: Rate) -> Event fails Rejection {
     "c" => :count(parse_amount(value), rate)
     "g" if has_sign(value) => :move_gauge(parse_amount(value))
     "g" => :set_gauge(parse_amount(value))
+    "ms" => :time(Timing.of(parse_amount(value)) else fail :bad_value, rate)
     "s" => if 1 <= value.size <= max_member_size { :member(value) } else { fail :bad_value }
     else => fail :bad_type
   }

@@ -37,3 +37,9 @@ test "a set's member is 1 to 200 bytes" {
   expect parse("users:{member}|s").event == :member(member.bytes)
   expect parse(each("users:|s", "users:{"m".repeat(201)}|s")) fails :bad_value
 }
+
+test "a timing is from 0 to 10^12 ms" {
+  expect parse("db:1.5|ms|@0.5").event == :time(1_500_000, full_rate / 2)
+  expect parse(each("db:0|ms", "db:1e12|ms")).event is :time(_, _)
+  expect parse(each("db:-1|ms", "db:1000000000001|ms", "db:1e20|ms")) fails :bad_value
+}

@@ -80,6 +80,18 @@ test "a set counts its distinct members in each interval" {
   })
 }
 
+test "a timer ranks its timings" {
+  with_server(() => {
+    fire(List.filled_by(100, i => "db:{100 - i}|ms|@0.5").join("\n"))
+    wait(10s)
+    expect undated(ask("recent")) == [
+      "interval 0 accepted=100 rejected=0",
+      "timer db count=200 samples=100 min=1 p50=50 p90=90 p95=95 p99=99 max=100 mean=50.5",
+      "end",
+    ]
+  })
+}
+
 test "the options set the length of an interval, and how many are kept" {
   with_server("--interval 2s --keep 2", () => {
     wait(9s)

@@ -2,6 +2,7 @@
 import time
 import ./amount
 import ./interval { Interval }
+import ./timer { Timer }
 
 // An interval that has ended, with the dates that it covers.
 pub data Closed { contents: Interval, start: Moment, end: Moment }
@@ -11,6 +12,16 @@ fn add_heading(edit text: Text, closed: Closed) {
   text.add("interval {contents.number}")
   text.add(" start={time.format_ms(closed.start)} end={time.format_ms(closed.end)}")
   text.add(" accepted={contents.accepted} rejected={contents.rejected}\n")
+}
+
+fn describe_timer(entry: Timer) -> Text {
+  summary = timer.summarize(entry.timings)
+  var text = "count={amount.text(entry.count)} samples={entry.timings.size}"
+  text.add(" min={amount.text(summary.min)} p50={amount.text(summary.p50)}")
+  text.add(" p90={amount.text(summary.p90)} p95={amount.text(summary.p95)}")
+  text.add(" p99={amount.text(summary.p99)} max={amount.text(summary.max)}")
+  text.add(" mean={amount.text(summary.mean)}")
+  text
 }
 
 // Adds a line for each metric, in order of name.
@@ -27,6 +38,7 @@ pub fn render(closed: Closed) -> Text {
   add_heading(edit text, closed)
   add_metrics(edit text, "counter", contents.counters, total => amount.text(total))
   add_metrics(edit text, "gauge", contents.gauges, level => amount.text(level))
+  add_metrics(edit text, "timer", contents.timers, describe_timer)
   add_metrics(edit text, "set", contents.sets, members => "{members.size}")
   text
 }

@@ -1,0 +1,50 @@
+// The timings that one timer got in one interval, and their ranking.
+import ./amount { Amount }
+
+// In millionths of a millisecond, up to 10^12 ms.
+pub type Timing = Int where 0 <= it <= 1_000_000_000_000_000_000
+
+pub type Percent = Int where 1 <= it <= 100
+
+// `count` estimates how many events there were, including those that weren't sampled.
+pub data Timer { count: Amount = 0, timings: List<Timing> = [] }
+
+pub data Summary {
+  min: Timing,
+  p50: Timing,
+  p90: Timing,
+  p95: Timing,
+  p99: Timing,
+  max: Timing,
+  mean: Timing,
+}
+
+// Returns the smallest timing that at least `percent` of them are at or below (the nearest rank).
+fn percentile(ranked: [Timing], percent: Percent) -> Timing {
+  require not ranked.is_empty()
+
+  ranked[(ranked.size * percent).ceil_div(100) - 1]
+}
+
+fn mean(timings: [Timing]) -> Timing {
+  require not timings.is_empty()
+
+  var total: i128 = 0
+  for timing in timings { total += timing }
+  Int(total.div_round(timings.size, :half_even) else never)
+}
+
+pub fn summarize(timings: [Timing]) -> Summary {
+  require not timings.is_empty()
+
+  ranked = timings.sorted()
+  Summary {
+    min: ranked[0],
+    p50: percentile(ranked, 50),
+    p90: percentile(ranked, 90),
+    p95: percentile(ranked, 95),
+    p99: percentile(ranked, 99),
+    max: percentile(ranked, 100),
+    mean: mean(timings),
+  }
+}
