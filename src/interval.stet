@@ -3,7 +3,12 @@ import ./amount { Amount, Rate }
 import ./line { Line, Rejection }
 import ./timer { Timer, Timing }
 
+// The most that one interval holds. Each kind of metric has its own `names`, so gauges, which are
+// never forgotten, can't crowd out the rest. The other two are totals over all names.
+pub data Quotas { names: Size = 50_000, timings: Size = 5_000_000, members: Size = 500_000 }
+
 pub type Interval {
+  pub readonly quotas: Quotas = Quotas {},
   pub readonly number: Int = 0,
   pub readonly accepted: Int = 0,
   pub readonly rejected: Int = 0,
@@ -11,37 +16,56 @@ pub type Interval {
   pub readonly gauges: Map<Text, Amount> = Map(),
   pub readonly timers: Map<Text, Timer> = Map(),
   pub readonly sets: Map<Text, Set<List<u8>>> = Map(),
+  timing_count: Size = 0,
+  member_count: Size = 0,
 }
 
-pub fn Interval.new() -> Interval { Interval {} }
+pub fn Interval.new(quotas: Quotas = Quotas {}) -> Interval { Interval { quotas } }
 
 // Returns the interval that follows this one, before any line has reached it.
-pub fn Interval.successor(self, number: Int) -> Interval { Interval { number, gauges: @gauges } }
+pub fn Interval.successor(self, number: Int) -> Interval {
+  Interval { quotas: @quotas, number, gauges: @gauges }
+}
+
+fn Quotas.admits<T>(self, name: Str, metrics: Map<Text, T>) -> Bool {
+  metrics.size < @names or metrics.has(name)
+}
 
 fn add_sampled(total: Amount, value: Amount, rate: Rate) -> Amount? {
   Amount.of(total + (try amount.scale(value, rate)))
 }
 
 fn Interval.count(edit self, name: Str, value: Amount, rate: Rate) fails Rejection {
+  if not @quotas.admits(name, @counters) { fail :too_many_names }
   total = add_sampled(@counters.get(name) else 0, value, rate) else fail :overflow
   @counters[name] = total
 }
 
-fn Interval.set_gauge(edit self, name: Str, level: Amount) { @gauges[name] = level }
+fn Interval.set_gauge(edit self, name: Str, level: Amount) fails Rejection {
+  if not @quotas.admits(name, @gauges) { fail :too_many_names }
+  @gauges[name] = level
+}
 
 fn Interval.move_gauge(edit self, name: Str, change: Amount) fails Rejection {
   @set_gauge(name, Amount.of((@gauges.get(name) else 0) + change) else fail :overflow)
 }
 
 fn Interval.time(edit self, name: Str, timing: Timing, rate: Rate) fails Rejection {
+  if not @quotas.admits(name, @timers) { fail :too_many_names }
+  if @timing_count >= @quotas.timings { fail :too_many_timings }
   count = add_sampled(@timers.get(name)?.count else 0, amount.one, rate) else fail :overflow
   edit entry = @timers.get_or_insert(name, Timer {})
   entry.count = count
   entry.timings.push(timing)
+  @timing_count += 1
 }
 
-fn Interval.add_member(edit self, name: Str, member: [u8]) {
+fn Interval.add_member(edit self, name: Str, member: [u8]) fails Rejection {
+  if @sets.get(name) is some(members) and members.has(member) { return }
+  if not @quotas.admits(name, @sets) { fail :too_many_names }
+  if @member_count >= @quotas.members { fail :too_many_members }
   @sets.get_or_insert(name, Set()).add(member)
+  @member_count += 1
 }
 
 // A line that's rejected changes nothing.

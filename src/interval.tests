@@ -1,7 +1,7 @@
 import ./amount { one }
 
-fn interval_of(lines: [Str]) -> Interval {
-  var gathered = Interval.new()
+fn interval_of(lines: [Str], quotas: Quotas = Quotas {}) -> Interval {
+  var gathered = Interval.new(quotas)
   for text in lines { gathered.add(line.parse(text)) }
   gathered
 }
@@ -52,4 +52,32 @@ test "a timer keeps each timing, scales only its count, and starts again empty" 
 test "a line that would overflow a timer's count is rejected" {
   var gathered = interval_of(List<Str>.filled(100, "db:1|ms|@1e-18"))
   gathered.expect_rejection("db:1|ms", :overflow)
+}
+
+test "each kind has its own quota of names, and a known name still counts" {
+  kinds = ["c", "g", "ms", "s"]
+  var gathered = interval_of([], Quotas { names: 2 })
+  for kind in kinds {
+    for name in ["{kind}1", "{kind}2", "{kind}1"] { gathered.add(line.parse("{name}:1|{kind}")) }
+    gathered.expect_rejection("new:{each("1", "+1")}|{kind}", :too_many_names)
+  }
+
+  // Only gauges are still there in the next interval.
+  var next = gathered.successor(1)
+  for kind in ["c", "ms", "s"] { next.add(line.parse("new:1|{kind}")) }
+  next.expect_rejection("new:1|g", :too_many_names)
+}
+
+test "timers share a quota of timings, which each interval renews" {
+  var gathered = interval_of(["a:1|ms", "b:1|ms"], Quotas { timings: 2 })
+  gathered.expect_rejection(each("a:1|ms", "c:1|ms"), :too_many_timings)
+  var next = gathered.successor(1)
+  next.add(line.parse("a:1|ms"))
+}
+
+test "sets share a quota of members, which a repeat doesn't use" {
+  var gathered = interval_of(["a:x|s", "a:x|s", "b:x|s", "a:x|s"], Quotas { members: 2 })
+  gathered.expect_rejection(each("a:y|s", "c:x|s"), :too_many_members)
+  var next = gathered.successor(1)
+  next.add(line.parse("a:y|s"))
 }

@@ -6,7 +6,16 @@ const max_name_size = 200
 const max_member_size = 200
 
 // Why a line wasn't accepted. Readers see these names.
-pub type Rejection = malformed | bad_name | bad_type | bad_value | bad_rate | overflow
+pub type Rejection =
+  | malformed
+  | bad_name
+  | bad_type
+  | bad_value
+  | bad_rate
+  | overflow
+  | too_many_names
+  | too_many_timings
+  | too_many_members
 
 pub type Event =
   | count(value: Amount, rate: Rate)

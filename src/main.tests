@@ -134,6 +134,9 @@ test "the tally has each line of a partly bad datagram" {
       rejected bad_value 2
       rejected bad_rate 0
       rejected overflow 0
+      rejected too_many_names 0
+      rejected too_many_timings 0
+      rejected too_many_members 0
       end
 
       """
