@@ -4,13 +4,24 @@ pub shared port Archive = History { add, recent }
 
 pub type Keep = Int where 1 <= it <= 100_000
 
-pub type History { keep: Keep, reports: Deque<Frozen<Text>> = Deque() }
+pub type History {
+  keep: Keep,
+  max_bytes: Size = 256 << 20,
+  reports: Deque<Frozen<Text>> = Deque(),
+  bytes: Int = 0,
+}
 
 pub fn History.new(keep: Keep) -> History { History { keep } }
 
+// Forgets the oldest reports if there are too many or they're too large, but never the new one.
 pub fn History.add(edit self, take report: Frozen<Text>) {
+  while @reports.size >= @keep or @bytes + report.size > @max_bytes {
+    oldest = @reports.pop_front() else break
+    @bytes -= oldest.size
+  }
+
+  @bytes += report.size
   @reports.push_back(report)
-  if @reports.size > @keep { @reports.pop_front() }
 }
 
 // Returns up to `count` of the latest reports, oldest first.

@@ -122,6 +122,30 @@ test "setting the date changes the labels, and not the intervals" {
   })
 }
 
+// Fills one interval, whose report is then several times what a connection can hold unread.
+fn fire_long_names() {
+  for batch in 0..5 {
+    fire(List.filled_by(300, i => "{"n".repeat(190)}{batch}.{i}:1|c").join("\n"))
+  }
+}
+
+test "a reader that stops reading holds up nobody, and is cut off after a minute" {
+  with_server(() => {
+    fire_long_names()
+    wait(10s)
+    stalled = write_bytes("stalled", "recent\n", 0s)
+
+    fire("hits:1|c")
+    wait(10s)
+    expect undated(ask("recent")) == ["interval 1 accepted=1 rejected=0", "counter hits 1", "end"]
+
+    wait(51s)
+    rest = write_bytes("stalled", "", 1s)
+    expect rest.is_closed()
+    expect not concat([stalled.bytes(), rest.bytes()]).ends_with("end\n")
+  })
+}
+
 test "the tally has each line of a partly bad datagram" {
   with_server(() => {
     fire("hits:1|c\nnonsense\n\nhits:2|c\r\nhits:x|c\nhits:y|c\n")

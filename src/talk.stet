@@ -1,11 +1,15 @@
 // Handles one reader's connection: it reads each command, and sends a reply that ends with `end`.
 import net
+import tasks
 import server/listener
 import ./aggregator { Intake, Tally }
 import ./history { Archive }
 import ./line { Rejection }
 
 const max_command_size = 256
+
+// A reply keeps its reports in memory after the history has dropped them, so it can't take forever.
+const reply_timeout = 60s
 
 pub const options: listener.Options = listener.Options {
   shutdown_timeout: 4s,
@@ -32,6 +36,12 @@ fn tally_text(tally: Tally) -> Text {
   text
 }
 
+fn send_reports(edit connection: listener.Connection, reports: [Frozen<Text>]) {
+  tasks.limit_waits(reply_timeout, () => {
+    for report in reports { connection.send(report.value) }
+  })
+}
+
 pub fn handle_connection(edit connection: listener.Connection) {
   loop {
     connection.mark_idle()  // A shutdown doesn't wait for a connection that is between requests.
@@ -40,7 +50,7 @@ pub fn handle_connection(edit connection: listener.Connection) {
     // A bad line closes the connection, since the client may be speaking some other protocol.
     command = parse_command(request) else return connection.send("error bad command\n")
     match command {
-      :recent(count) => for report in Archive.recent(count) { connection.send(report.value) }
+      :recent(count) => send_reports(edit connection, Archive.recent(count))
       :rejected => connection.send(tally_text(Intake.current_tally()))
     }
 
