@@ -22,3 +22,13 @@ test "a long pause loses no line, and doesn't shift the boundaries" {
   expect state.advance(24h + 9s) is none
   expect state.advance(24h + 10s) is some(next) and next.number == 8640 and next.accepted == 0
 }
+
+type Kind = c | g | ms | s
+
+test "damage to one line doesn't touch its neighbors" (kind: Kind, value: [u8], rate: [u8]) {
+  var state = Aggregator.new(10s)
+  damaged = concat(["x:", value, "|{kind}|@", rate]).replace("\n", "")
+  state.add_datagram(concat(["hits:1|c\n", damaged, "\nhits:2|c"]))
+  expect state.open.counters["hits"] == 3 * one
+  expect state.open.accepted + state.open.rejected == 3
+}

@@ -1,5 +1,6 @@
 // These tests run the real main on a simulated network and clock, so a wait takes no time and a
 // race can be repeated.
+import tasks
 import time
 import server/scenarios {
   checkpoint, move_clock, run_command, send_sigterm, udp_connect_to, wait, write_bytes,
@@ -119,6 +120,36 @@ test "setting the date changes the labels, and not the intervals" {
     wait(10s)
     expect undated(ask("recent")) == ["interval 1 accepted=1 rejected=0", "counter hits 1", "end"]
     expect latest_date("start=") == first_end + jump
+  })
+}
+
+fn total_hits(reply: Str) -> Int {
+  totals = reply.lines().filter_map(text => text.strip_prefix("counter hits "))
+  totals.sum(total => total.to_int() else panic("a bad total"))
+}
+
+// Each application's value is a different power of ten, so a lost line can't hide a doubled one.
+fn fire_six_times(application: Int) {
+  for _ in 0..6 {
+    fire("hits:{10.pow(application)}|c", "app-{application}")
+    wait(1ms)
+  }
+}
+
+test "lines that race with a boundary and a reader each count once" {
+  with_server(() => {
+    wait(11s)
+    ends = latest_date("end=") + 10s
+    wait(Duration.from_ms(ends.ms() - checkpoint().at) - 4ms)
+    simulate(only: [], () => {
+      _ = tasks.all(
+        () => tasks.map_index(3, fire_six_times),
+        () => tasks.map_index(2, i => { expect ask("recent 9", "reader-{i}").ends_with("end\n") }),
+      )
+    })
+
+    wait(20s)
+    expect total_hits(ask("recent 9")) == 666
   })
 }
 
