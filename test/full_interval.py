@@ -1,0 +1,123 @@
+#!/usr/bin/env python3
+"""Fills every quota of one interval in the built server, with the longest names and members, and
+has many readers fetch its report at once."""
+import os
+import socket
+import subprocess
+from concurrent.futures import ThreadPoolExecutor
+from time import monotonic, sleep
+
+PORT = int(os.environ["PORT"])
+ADDRESS = ("127.0.0.1", PORT)
+INTERVAL_SECONDS = 30
+NAMES, TIMINGS, MEMBERS = 50_000, 5_000_000, 500_000
+LARGEST_DATAGRAM = 65_507
+
+
+class Reader:
+    def __init__(self):
+        self.stream = socket.create_connection(ADDRESS, timeout=60).makefile("rwb")
+
+    def ask(self, command):
+        self.stream.write(command.encode() + b"\n")
+        self.stream.flush()
+        while (line := self.stream.readline()) != b"end\n":
+            assert line, "the reply was cut off"
+            yield line.decode().rstrip("\n")
+
+
+def name(number):
+    return f"{number:0200}"
+
+
+def lines_to_send():
+    for i in range(NAMES):
+        yield from (f"{name(i)}:{i}|c|@0.1", f"{name(i)}:{i}|g")
+    for i in range(MEMBERS):
+        yield f"{name(i % NAMES)}:{name(i)}|s"
+
+    # One timer gets nearly all the timings, out of order.
+    for i in range(NAMES - 1):
+        yield f"{name(i)}:{i}|ms"
+    count = TIMINGS - (NAMES - 1)
+    for i in range(count):
+        yield f"t:{1 + i * 1_000_003 % count}|ms"
+
+    yield from ("new:1|c", "new:1|g", "t:1|ms", f"{name(0)}:new|s")
+
+
+def pack(lines):
+    """Yields datagrams that are as full as they can be, each with its number of lines."""
+    batch, size = [], 0
+    for line in lines:
+        if size + len(line) > LARGEST_DATAGRAM:
+            yield "\n".join(batch).encode(), len(batch)
+            batch, size = [], 0
+        batch.append(line)
+        size += len(line) + 1
+    yield "\n".join(batch).encode(), len(batch)
+
+
+def send_all(datagrams, reader):
+    """Waits for each datagram to be tallied, so that the system never has to drop one."""
+    application = socket.socket(type=socket.SOCK_DGRAM)
+    sent, deadline = 0, monotonic() + INTERVAL_SECONDS
+    for datagram, line_count in datagrams:
+        application.sendto(datagram, ADDRESS)
+        sent += line_count
+        while lines_seen(reader) < sent:
+            assert monotonic() < deadline, "the lines didn't fit in one interval"
+
+
+def lines_seen(reader):
+    heading, *_ = reader.ask("rejected")
+    return sum(int(field.split("=")[1]) for field in heading.split()[1:])
+
+
+def check_report(reader):
+    while not (report := list(reader.ask("recent"))):
+        sleep(0.2)
+    heading, *metrics = report
+    assert heading.endswith(f" accepted={2 * NAMES + MEMBERS + TIMINGS} rejected=4"), heading
+    assert metrics == (
+        [f"counter {name(i)} {10 * i}" for i in range(NAMES)]
+        + [f"gauge {name(i)} {i}" for i in range(NAMES)]
+        + [
+            f"timer {name(i)} count=1 samples=1 min={i} p50={i} p90={i} p95={i} p99={i} max={i} mean={i}"
+            for i in range(NAMES - 1)
+        ]
+        + [
+            "timer t count=4950001 samples=4950001 min=1 p50=2475001 p90=4455001 p95=4702501"
+            " p99=4900501 max=4950001 mean=2475001"
+        ]
+        + [f"set {name(i)} 10" for i in range(NAMES)]
+    )
+
+
+def main():
+    datagrams = list(pack(lines_to_send()))
+    address = f"127.0.0.1:{PORT}"
+    options = ["--udp", address, "--tcp", address, "--interval", f"{INTERVAL_SECONDS}s"]
+    server = subprocess.Popen([os.environ["PROGRAM"], *options], stdout=subprocess.PIPE)
+    try:
+        assert server.stdout.readline().startswith(b"listening"), "the server didn't start"
+        reader = Reader()
+        send_all(datagrams, reader)
+        assert list(reader.ask("rejected"))[-3:] == [
+            "rejected too_many_names 2",
+            "rejected too_many_timings 1",
+            "rejected too_many_members 1",
+        ]
+        check_report(reader)
+
+        with ThreadPoolExecutor(10) as pool:
+            sizes = pool.map(lambda _: sum(1 for _ in Reader().ask("recent")), range(10))
+        assert list(sizes) == [1 + 4 * NAMES] * 10
+
+        server.terminate()
+        assert server.wait(10) == 0
+    finally:
+        server.kill()
+
+
+main()
