@@ -11,11 +11,17 @@ import ./report { Closed }
 // No UDP datagram is larger, so none is dropped for its size.
 const max_datagram_size = 65_536
 
+// The calendar only labels intervals, so setting the date can't stretch or repeat one. The labels
+// follow such a change, but not the jitter of reading two clocks, which would leave gaps in them.
+fn corrected(date: Moment, measured: Moment) -> Moment {
+  if (measured - date).abs() < 1s { date } else { measured }
+}
+
 // One task both reads lines and closes intervals, so a late timer can't put a line in the wrong
 // one.
 fn receive(socket: net.Socket, hand_over: fn(take Closed)) {
   started = Clock.monotonic()
-  var datagram = List<u8>()
+  var start_date = Clock.now(), datagram = List<u8>()
   datagram.reserve(max_datagram_size + 1)  // Spare room makes receiving twice as fast.
 
   // Yielding gives readers their turn during a flood.
@@ -32,10 +38,9 @@ fn receive(socket: net.Socket, hand_over: fn(take Closed)) {
 
     now = Clock.monotonic() - started
     if Intake.advance(now) is some(contents) {
-      // The calendar only labels an interval, so setting the date can't stretch or repeat one.
       (start, end) = Intake.span_of(contents.number)
-      origin = Clock.now() - now
-      hand_over(Closed { contents, start: origin + start, end: origin + end })
+      start_date = corrected(start_date, Clock.now() - (Clock.monotonic() - started))
+      hand_over(Closed { contents, start: start_date + start, end: start_date + end })
     }
 
     Intake.add_datagram(datagram)

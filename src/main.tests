@@ -115,11 +115,11 @@ test "setting the date changes the labels, and not the intervals" {
     expect first_end - latest_date("start=") == 10s
 
     fire("hits:1|c")
-    jump = each(-1h, 0s, 1h)
+    (jump, shift) = each((-1h, -1h), (1h, 1h), (2ms, 0s))
     move_clock(jump)
     wait(10s)
     expect undated(ask("recent")) == ["interval 1 accepted=1 rejected=0", "counter hits 1", "end"]
-    expect latest_date("start=") == first_end + jump
+    expect latest_date("start=") == first_end + shift
   })
 }
 
