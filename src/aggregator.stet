@@ -8,7 +8,7 @@ pub shared port Intake = Aggregator { open_until, span_of, advance, add_datagram
 pub type Length = Duration where 1s <= it <= 1h, "must be from 1s to 1h"
 
 // How many lines have been accepted and rejected since the server started.
-pub data Tally { accepted: Int = 0, rejected: Map<Rejection, Int> = Map() }
+pub data Tally { accepted: Int = 0, rejected: Int = 0, reasons: Map<Rejection, Int> = Map() }
 
 pub type Aggregator { length: Length, open: Interval = Interval.new(), tally: Tally = Tally {} }
 
@@ -33,7 +33,8 @@ pub fn Aggregator.advance(edit self, now: Duration) -> Interval? {
 fn Aggregator.add_line(edit self, bytes: [u8]) {
   @open.add(line.parse(bytes)) catch reason {
     @open.note_rejection()
-    @tally.rejected.increment(reason)
+    @tally.rejected += 1
+    @tally.reasons.increment(reason)
     return
   }
 

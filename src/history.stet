@@ -10,6 +10,9 @@ pub type History {
   reports: Deque<Frozen<Text>> = Deque(),
   bytes: Int = 0,
 }
+  claim @bytes == @reports.map(report => report.size).sum()
+  claim @reports.size <= @keep
+  claim @bytes <= @max_bytes or @reports.size == 1
 
 pub fn History.new(keep: Keep) -> History { History { keep } }
 

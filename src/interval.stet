@@ -54,9 +54,13 @@ fn Interval.time(edit self, name: Str, timing: Timing, rate: Rate) fails Rejecti
   if not @quotas.admits(name, @timers) { fail :too_many_names }
   if @timing_count >= @quotas.timings { fail :too_many_timings }
   count = add_sampled(@timers.get(name)?.count else 0, amount.one, rate) else fail :overflow
-  edit entry = @timers.get_or_insert(name, Timer {})
-  entry.count = count
-  entry.timings.push(timing)
+  if edit @timers.get(name) is some(entry) {
+    entry.count = count
+    entry.timings.push(timing)
+  } else {
+    @timers[name] = Timer { count, timings: [timing] }
+  }
+
   @timing_count += 1
 }
 

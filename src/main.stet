@@ -2,6 +2,8 @@
 //
 // Applications send StatsD lines to the UDP port, and readers fetch the results from the TCP port.
 
+must only panic explicitly
+
 import cli
 import net
 import tasks

@@ -28,9 +28,9 @@ fn parse_command(bytes: [u8]) -> Command? {
 }
 
 fn tally_text(tally: Tally) -> Text {
-  var text = "lines accepted={tally.accepted} rejected={tally.rejected.values().sum()}\n"
+  var text = "lines accepted={tally.accepted} rejected={tally.rejected}\n"
   for reason in Rejection.all {
-    text.add("rejected {reason.name} {tally.rejected.get(reason) else 0}\n")
+    text.add("rejected {reason.name} {tally.reasons.get(reason) else 0}\n")
   }
 
   text

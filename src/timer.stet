@@ -7,7 +7,7 @@ pub type Timing = Int where 0 <= it <= 1_000_000_000_000_000_000
 pub type Percent = Int where 1 <= it <= 100
 
 // `count` estimates how many events there were, including those that weren't sampled.
-pub data Timer { count: Amount = 0, timings: List<Timing> = [] }
+pub data Timer { count: Amount, timings: List<Timing> } where not timings.is_empty()
 
 pub data Summary {
   min: Timing,
