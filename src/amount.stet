@@ -55,10 +55,24 @@ pub fn parse(bytes: [u8]) -> Amount? {
 
 pub fn parse_rate(bytes: [u8]) -> Rate? { Rate.of(try parse_magnitude(bytes, rate_places)) }
 
+// Whether `estimate` is `value` divided by the rate, to the nearest millionth.
+pub spec fn is_scaled(estimate: Int, value: Int, rate: Int) -> Bool {
+  -rate <= 2 * (estimate * rate - value * full_rate) <= rate
+}
+
 // Estimates the whole from the part that was sampled, to the nearest millionth. Returns none if
 // that's too large.
 pub fn scale(value: Amount, rate: Rate) -> Amount? {
+  claim if result is some(estimate) { is_scaled(estimate, value, rate) }
+  claim if -max_amount * rate <= value * full_rate <= max_amount * rate { result is not none }
+
   Amount.of(try value.mul_div(full_rate, rate, :half_even))
+}
+
+// A value that's sampled at one in n stands for exactly n times as much.
+pub proof fn one_in_n_is_exact(estimate: Amount, value: Amount, rate: Rate, n: Size) {
+  require n * rate == full_rate and is_scaled(estimate, value, rate)
+  claim estimate == n * value
 }
 
 // Writes a plain decimal, with no trailing zeros.

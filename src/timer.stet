@@ -19,9 +19,17 @@ pub data Summary {
   mean: Timing,
 }
 
-// Returns the smallest timing that at least `percent` of them are at or below (the nearest rank).
+// Whether this is the smallest timing that at least `percent` of them are at or below.
+spec fn is_percentile(chosen: Timing, timings: [Timing], percent: Int) -> Bool {
+  timings.has(chosen)
+    and 100 * timings.count(timing => timing <= chosen) >= percent * timings.size
+    and 100 * timings.count(timing => timing < chosen) < percent * timings.size
+}
+
 fn percentile(ranked: [Timing], percent: Percent) -> Timing {
   require not ranked.is_empty()
+  proved require ranked.is_sorted()
+  claim is_percentile(result, ranked, percent)
 
   ranked[(ranked.size * percent).ceil_div(100) - 1]
 }
@@ -36,6 +44,10 @@ fn mean(timings: [Timing]) -> Timing {
 
 pub fn summarize(timings: [Timing]) -> Summary {
   require not timings.is_empty()
+  claim is_percentile(result.p50, timings, 50) and is_percentile(result.p90, timings, 90)
+  claim is_percentile(result.p95, timings, 95) and is_percentile(result.p99, timings, 99)
+  claim timings.has(result.min) and timings.has(result.max)
+  claim every timing in timings { result.min <= timing <= result.max }
 
   ranked = timings.sorted()
   Summary {
