@@ -1,5 +1,7 @@
 // What has been gathered in one interval, and how each line changes it.
-import ./amount { Amount, Rate }
+part interval_terms
+
+import ./amount { Amount, Rate, full_rate, max_amount }
 import ./line { Line, Rejection }
 import ./timer { Timer, Timing }
 
@@ -19,11 +21,19 @@ pub type Interval {
   timing_count: Size = 0,
   member_count: Size = 0,
 }
+  claim @counters.size <= @quotas.names and @gauges.size <= @quotas.names
+  claim @timers.size <= @quotas.names and @sets.size <= @quotas.names
+  claim @timing_count == @timers.values().sum(entry => entry.timings.size) <= @quotas.timings
+  claim @member_count == @sets.values().sum(members => members.size) <= @quotas.members
 
 pub fn Interval.new(quotas: Quotas = Quotas {}) -> Interval { Interval { quotas } }
 
 // Returns the interval that follows this one, before any line has reached it.
 pub fn Interval.successor(self, number: Int) -> Interval {
+  claim result.number == number and result.accepted == 0 and result.rejected == 0
+  claim identical(result.gauges, @gauges) and result.quotas == @quotas
+  claim result.counters.is_empty() and result.timers.is_empty() and result.sets.is_empty()
+
   Interval { quotas: @quotas, number, gauges: @gauges }
 }
 
@@ -72,8 +82,16 @@ fn Interval.add_member(edit self, name: Str, member: [u8]) fails Rejection {
   @member_count += 1
 }
 
-// A line that's rejected changes nothing.
 pub fn Interval.add(edit self, input: Line) fails Rejection {
+  claim if (old self).has_room_for(input) { succeeds }
+  claim if fails { identical(self, old self) }
+  claim if succeeds {
+    takes_effect(input, old self, self) and @accepted == old @accepted + 1
+  }
+
+  claim spares_others(input, old self, self)
+  claim @number == old @number and @rejected == old @rejected
+
   match input.event {
     :count(value, rate) => @count(input.name, value, rate)
     :set_gauge(level) => @set_gauge(input.name, level)

@@ -1,0 +1,70 @@
+// The terms that Interval's claims are written in. None of this runs.
+part of interval
+
+spec fn Interval.timings_of(self, name: Str) -> [Timing] {
+  if @timers.get(name) is some(entry) { entry.timings } else { [] }
+}
+
+spec fn Interval.has_member(self, name: Str, member: [u8]) -> Bool {
+  @sets.get(name) is some(members) and members.has(member)
+}
+
+// Whether the line's own metric has changed just as the line says.
+spec fn takes_effect(input: Line, before: Interval, after: Interval) -> Bool {
+  name = input.name
+  match input.event {
+    :count(value, rate) => after.counters.get(name) is some(total)
+      and amount.is_scaled(total - (before.counters.get(name) else 0), value, rate)
+    :set_gauge(level) => after.gauges.get(name) == level
+    :move_gauge(change) =>
+      after.gauges.get(name) is some(level) and level == (before.gauges.get(name) else 0) + change
+    :time(timing, rate) => after.timers.get(name) is some(entry)
+      and entry.timings == before.timings_of(name) + [timing]
+      and amount.is_scaled(entry.count - (before.timers.get(name)?.count else 0), amount.one, rate)
+    :member(member) => every other: List<u8> {
+      after.has_member(name, other) == (other == member or before.has_member(name, other))
+    }
+  }
+}
+
+// Whether every metric but the line's own is as it was.
+spec fn spares_others(input: Line, before: Interval, after: Interval) -> Bool {
+  every name: Text {
+    own = if name == input.name { some(input.event) } else { none }
+    (own is :count(_, _) or after.counters.get(name) == before.counters.get(name))
+      and (own is :set_gauge(_) | :move_gauge(_)
+        or after.gauges.get(name) == before.gauges.get(name))
+      and (own is :time(_, _) or after.timers.get(name) == before.timers.get(name))
+      and (own is :member(_) or identical(after.sets.get(name), before.sets.get(name)))
+  }
+}
+
+// Whether the scaled value, and the total with it, are both in range.
+spec fn fits(total: Int, value: Int, rate: Int) -> Bool {
+  -max_amount * rate <= value * full_rate <= max_amount * rate
+    and -max_amount * rate <= total * rate + value * full_rate <= max_amount * rate
+}
+
+// Whether the line is within the quotas, and overflows nothing.
+spec fn Interval.has_room_for(self, input: Line) -> Bool {
+  name = input.name
+  match input.event {
+    :count(value, rate) => (@counters.has(name) or @counters.size < @quotas.names)
+      and fits(@counters.get(name) else 0, value, rate)
+    :set_gauge(_) => @gauges.has(name) or @gauges.size < @quotas.names
+    :move_gauge(change) => (@gauges.has(name) or @gauges.size < @quotas.names)
+      and -max_amount <= (@gauges.get(name) else 0) + change <= max_amount
+    :time(_, rate) => (@timers.has(name) or @timers.size < @quotas.names)
+      and @timing_count < @quotas.timings
+      and fits(@timers.get(name)?.count else 0, amount.one, rate)
+    :member(member) => @has_member(name, member)
+      or (@sets.has(name) or @sets.size < @quotas.names) and @member_count < @quotas.members
+  }
+}
+
+pub spec fn Interval.has_metrics_of(self, other: Interval) -> Bool {
+  identical(
+    (@counters, @gauges, @timers, @sets),
+    (other.counters, other.gauges, other.timers, other.sets),
+  )
+}
