@@ -19,3 +19,22 @@
 6. An application never waits. The server sends it nothing, and a slow reader doesn't hold up its
    lines.
 7. Nothing that anyone sends stops the server, or makes it grow without limit.
+
+## Other rules that a user would notice
+- Intervals are numbered from 0, and timed from the server's start by the steady clock. They aren't
+  aligned to the minute. Setting the date changes only their `start` and `end` labels.
+- If the server is suspended or too busy to read for a whole interval, that number is skipped.
+- A datagram that the system drops before the server reads it is neither accepted nor rejected.
+- Lines end with LF or CR LF, which the last may leave off. Empty lines aren't counted.
+- Each type has its own names, so a counter and a gauge may share one.
+- A gauge that's moved before it's set starts from 0. To set a negative level, send 0 and then the
+  negative number.
+- A rate on a gauge or a set has to be valid, and changes nothing.
+- A timer's percentiles and mean weigh every sample alike, whatever its rate.
+- Each line is rounded by itself, so three counts of 1 at a rate of 0.3 total 9.999999. A rate is
+  kept to 18 places, and an exponent is from -999 to 999.
+- Set members are compared byte for byte, so `1` and `1.0` are two.
+- A report lists counters, gauges, timers and then sets, each in order of name.
+- The history drops its oldest reports early if they'd pass 256 MiB, but always has the latest.
+- A reader is disconnected after a minute of silence, or if one reply takes over a minute to send.
+  A reply that was cut off has no `end`.
