@@ -71,7 +71,7 @@ These are about lines once they've been parsed, and intervals before they're pri
 
 - Every accepted line counts in exactly one interval, and no interval is opened twice.
 - An accepted line changes its own metric as the first table says, and no other. Scaling is right to
-  the nearest millionth, and exact for a rate of one in n, such as 0.1.
+  the nearest millionth, and exact when the rate is exactly one in n, as 0.1 is.
 - A line that's within the quotas and overflows nothing is accepted.
 - Each nonempty line of a datagram is tallied once, and a rejected one changes no metric.
 - A new interval has the last one's gauges, and no counters, timers or sets.
@@ -82,7 +82,8 @@ These are about lines once they've been parsed, and intervals before they're pri
 
 ## What's only tested
 
-Parsing lines and numbers, printing reports and means, passing a finished interval on to readers,
-the clock, the commands, and that a slow reader holds up nobody. The tests compare reports with a
-slow model, run the whole server on a simulated network, and fill every quota in the built program.
+Parsing lines and numbers, handing each parsed line to the open interval, printing reports and means,
+passing a finished interval on to readers, the clock, the commands, and that a slow reader holds up
+nobody. The tests compare reports with a slow model, run the whole server on a simulated network,
+and fill every quota in the built program.
 slow/trickling_reader.py takes over a minute, so it's run by hand.
