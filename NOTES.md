@@ -31,6 +31,8 @@
   negative number.
 - A rate on a gauge or a set has to be valid, and changes nothing.
 - A timer's percentiles and mean weigh every sample alike, whatever its rate.
+- A mean or a scaled value that's halfway between two millionths goes to the even one. A number
+  that's written halfway between them goes away from 0.
 - Each line is rounded by itself, so three counts of 1 at a rate of 0.3 total 9.999999. A rate is
   kept to 18 places, and an exponent is from -999 to 999.
 - Set members are compared byte for byte, so `1` and `1.0` are two.

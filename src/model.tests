@@ -66,7 +66,15 @@ fn gauge_line(wanted: Name, lines_since_start: [Sent]) -> Text? {
   "gauge {wanted} {try level}"
 }
 
-// This leaves out the mean, which timer.tests covers.
+// Writes a quotient to the nearest millionth, where a tie goes to the even one.
+fn quotient_text(total: Int, count: Int) -> Text {
+  var millionths = total * 1_000_000 / count
+  twice_left_over = total * 1_000_000 % count * 2
+  if twice_left_over > count or twice_left_over == count and millionths % 2 == 1 { millionths += 1 }
+  six_places = "{millionths / 1_000_000}.{(millionths % 1_000_000).zero_pad(6)}"
+  six_places.trim_end_chars("0").trim_suffix(".")
+}
+
 fn timer_line(wanted: Name, lines: [Sent]) -> Text? {
   var count = 0, timings = List<Int>()
   for sent in lines {
@@ -82,7 +90,7 @@ fn timer_line(wanted: Name, lines: [Sent]) -> Text? {
     text.add(" p{percent}={try covering.min()}")
   }
 
-  "{text} max={try timings.max()}"
+  "{text} max={try timings.max()} mean={quotient_text(timings.sum(), timings.size)}"
 }
 
 fn set_line(wanted: Name, lines: [Sent]) -> Text? {
@@ -116,7 +124,7 @@ test "every report agrees with the model" (intervals: List<List<Datagram>>) {
     contents = state.advance(10s * (number + 1)) else panic("its time is up")
     text = report.render(Closed { contents, start: Moment.epoch(), end: Moment.epoch() })
     [heading, ..] = text.lines() else panic("a report has a heading")
-    metrics = text.lines()[1..].map(metric => Text(metric.cut_text(" mean=").0))
+    metrics = text.lines()[1..].map(metric => Text(metric))
 
     rejected = lines.count(sent => sent is :junk(_))
     expect heading.starts_with("interval {number} ")

@@ -34,12 +34,28 @@ fn percentile(ranked: [Timing], percent: Percent) -> Timing {
   ranked[(ranked.size * percent).ceil_div(100) - 1]
 }
 
+// Whether this is the average to the nearest millionth, where a tie goes to the even one.
+spec fn is_mean(chosen: Timing, timings: [Timing]) -> Bool {
+  twice_error = 2 * (chosen * timings.size - timings.sum())
+  -timings.size < twice_error < timings.size
+    or (twice_error == timings.size or twice_error == -timings.size) and chosen % 2 == 0
+}
+
 fn mean(timings: [Timing]) -> Timing {
   require not timings.is_empty()
+  claim is_mean(result, timings)
 
   var total: i128 = 0
   for timing in timings { total += timing }
   Int(total.div_round(timings.size, :half_even) else never)
+}
+
+proof fn mean_is_between(chosen: Timing, timings: [Timing], low: Timing, high: Timing) {
+  require not timings.is_empty() and is_mean(chosen, timings)
+  require every timing in timings { low <= timing <= high }
+  claim low <= chosen <= high
+
+  sum_bounds(timings, timing => timing, low, high)
 }
 
 pub fn summarize(timings: [Timing]) -> Summary {
@@ -48,6 +64,10 @@ pub fn summarize(timings: [Timing]) -> Summary {
   claim is_percentile(result.p95, timings, 95) and is_percentile(result.p99, timings, 99)
   claim timings.has(result.min) and timings.has(result.max)
   claim every timing in timings { result.min <= timing <= result.max }
+  claim is_mean(result.mean, timings)
+  claim result.min <= result.mean <= result.max by {
+    mean_is_between(result.mean, timings, result.min, result.max)
+  }
 
   ranked = timings.sorted()
   Summary {

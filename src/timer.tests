@@ -9,6 +9,13 @@ test "of the timings 1 to 100, each percentile is its own number" {
     == Summary { min: 1, p50: 50, p90: 90, p95: 95, p99: 99, max: 100, mean: 50 }
 }
 
+test "a mean is rounded to the nearest millionth, and a tie to the even one" {
+  expect summarize([0, 0, 1]).mean == 0
+  expect summarize([0, 1, 1]).mean == 1
+  expect summarize([1, 2]).mean == 2
+  expect summarize([2, 3]).mean == 2
+}
+
 test "the longest timings don't overflow the mean" {
   longest: Timing = 10.pow(18)
   expect summarize(List.filled(1000, longest)).mean == longest
