@@ -14,10 +14,28 @@ pub type History {
   claim @reports.size <= @keep
   claim @bytes <= @max_bytes or @reports.size == 1
 
-pub fn History.new(keep: Keep) -> History { History { keep } }
+// The reports that it has, oldest first.
+spec fn History.kept(self) -> [Frozen<Text>] { @reports.map(report => report) }
+
+spec fn History.can_hold(self, reports: [Frozen<Text>]) -> Bool {
+  reports.size <= @keep and reports.sum(report => report.size) <= @max_bytes
+}
+
+pub fn History.new(keep: Keep) -> History {
+  claim result.keep == keep and result.max_bytes == 256 << 20 and result.kept().is_empty()
+
+  History { keep }
+}
 
 // Forgets the oldest reports if there are too many or they're too large, but never the new one.
 pub fn History.add(edit self, take report: Frozen<Text>) {
+  spec offered = old @kept() + [old report]
+
+  // It keeps the latest ones, in order, and one more wouldn't have fitted.
+  claim 1 <= @kept().size <= offered.size and @kept() == offered.last_items(@kept().size)
+  claim @kept().size == offered.size or not @can_hold(offered.last_items(@kept().size + 1))
+  claim @keep == old @keep and @max_bytes == old @max_bytes
+
   while @reports.size >= @keep or @bytes + report.size > @max_bytes {
     oldest = @reports.pop_front() else break
     @bytes -= oldest.size
@@ -29,6 +47,8 @@ pub fn History.add(edit self, take report: Frozen<Text>) {
 
 // Returns up to `count` of the latest reports, oldest first.
 pub fn History.recent(self, count: Size) -> List<Frozen<Text>> {
+  claim result == @kept().last_items(count)
+
   var latest = List<Frozen<Text>>()
   for at in max(@reports.size - count, 0)..@reports.size { latest.push(@reports[at]) }
   latest

@@ -11,3 +11,11 @@ test "the oldest reports make room for a new one" {
   for text in ["e", "f"] { kept.add(Frozen.of(text)) }
   expect kept.texts() == ["e", "f"]
 }
+
+test "recent gives the latest reports, oldest first" {
+  var kept = History.new(3)
+  expect kept.recent(1).is_empty()
+  for text in ["a", "b", "c", "d"] { kept.add(Frozen.of(text)) }
+  (count, expected) = each((0, ""), (1, "d"), (2, "c d"), (3, "b c d"), (4, "b c d"))
+  expect kept.recent(count).map(report => report.value).join(" ") == expected
+}
