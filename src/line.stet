@@ -1,4 +1,6 @@
 // Reads one StatsD line, `name:value|type` or `name:value|type|@rate`.
+part line_terms
+
 import ./amount { Amount, Rate, full_rate }
 import ./timer { Timing }
 
@@ -55,6 +57,12 @@ fn parse_event(kind: [u8], value: [u8], rate: Rate) -> Event fails Rejection {
 }
 
 pub fn parse(bytes: [u8]) -> Line fails Rejection {
+  // It accepts the good lines and no others, and reads each as what it stands for.
+  claim if succeeds { spells(bytes, result) }
+  claim every input: Line {
+    if spells(bytes, input) { succeeds and result == input }
+  }
+
   (name_field, after_name) = bytes.cut(':')
   (value, after_value) = (after_name else fail :malformed).cut('|')
   (kind, rate_field) = (after_value else fail :malformed).cut('|')

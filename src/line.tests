@@ -43,3 +43,10 @@ test "a timing is from 0 to 10^12 ms" {
   expect parse(each("db:0|ms", "db:1e12|ms")).event is :time(_, _)
   expect parse(each("db:-1|ms", "db:1000000000001|ms", "db:1e20|ms")) fails :bad_value
 }
+
+test "a rate has to be valid on every type, even where it changes nothing" {
+  start = each("hits:1|c", "depth:4|g", "depth:+4|g", "db:1|ms", "users:ann|s")
+  expect parse("{start}|@0.5") succeeds
+  expect parse("{start}|@{each("", "0", "2", "-0.5", "x")}") fails :bad_rate
+  expect parse("{start}|{each("", "0.5", "#a:b", "@1|#a:b")}") fails :malformed
+}

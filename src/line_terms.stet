@@ -1,0 +1,34 @@
+// The grammar of a good line, as README.md gives it. None of this runs, and it shares no helper or
+// limit with the parser, so that one slip can't change both.
+part of line
+
+pub spec fn is_name(name: [u8]) -> Bool {
+  1 <= name.size <= 200
+    and every byte in name { '!' <= byte <= '~' and byte != '|' and byte != ':' }
+}
+
+// Whether a line with this VALUE, TYPE and RATE stands for the event.
+spec fn means(value: [u8], kind: [u8], rate: Rate, event: Event) -> Bool {
+  is_signed = value.size > 0 and value[0] is '+' | '-'
+  match event {
+    :count(number, sampled) => kind == "c" and amount.parse(value) == number and sampled == rate
+    :set_gauge(level) => kind == "g" and not is_signed and amount.parse(value) == level
+    :move_gauge(change) => kind == "g" and is_signed and amount.parse(value) == change
+    :time(timing, sampled) =>
+      kind == "ms" and amount.parse(value) is some(number) and number == timing and sampled == rate
+    :member(member) => kind == "s" and 1 <= value.size <= 200 and member == value
+  }
+}
+
+// Whether the bytes are `NAME:VALUE|TYPE` or `NAME:VALUE|TYPE|@RATE`, and stand for this line.
+pub spec fn spells(bytes: [u8], input: Line) -> Bool {
+  name = input.name.bytes
+  if not is_name(name) or not bytes.starts_with(name + [':']) { return false }
+  match bytes[name.size + 1..].parts('|') {
+    [value, kind] => means(value, kind, full_rate, input.event)
+    [value, kind, last] => last.starts_with("@")
+      and amount.parse_rate(last[1..]) is some(rate)
+      and means(value, kind, rate, input.event)
+    else => false
+  }
+}
