@@ -1,4 +1,5 @@
 // Exact decimal numbers. In floating point, 0.7 sampled at 0.1 would add 6.999999999999999.
+part amount_terms, amount_lemmas
 
 const amount_places = 6
 const rate_places = 18
@@ -23,6 +24,8 @@ fn split_exponent(bytes: [u8]) -> ([u8], Exponent)? {
 
 // Reads a number that has no sign, as a count of 10^-places. A half is rounded up.
 fn parse_magnitude(bytes: [u8], places: u8) -> Amount? {
+  claim is_within(result, magnitude_of(bytes, places), 0, max_amount)
+
   (mantissa, exponent) = try split_exponent(bytes)
   (whole, after_point) = mantissa.cut('.')
   fraction = after_point else mantissa[..0]
@@ -30,9 +33,19 @@ fn parse_magnitude(bytes: [u8], places: u8) -> Amount? {
 
   // How many more digits there are down to the last place. The one after that decides the rounding.
   var places_left = whole.size + exponent + places, units: Amount = 0
-  for part in [whole, fraction] {
-    for byte in part {
+  spec digits = whole + fraction
+  spec var done = 0
+  for which, part in [whole, fraction] {
+    invariant done == [0, whole.size, digits.size][which]
+    invariant has_read(digits[..done], whole.size + exponent + places, places_left, units)
+
+    for at, byte in part {
+      invariant done == which * whole.size + at
+      invariant has_read(digits[..done], whole.size + exponent + places, places_left, units)
+
       digit = try byte.to_digit(10)
+      proof next_digit(digits, done, places_left)
+      spec done += 1
       if places_left > 0 { units = try Amount.of(units * 10 + digit) }
       if places_left == 0 and digit >= 5 { units = try Amount.of(units + 1) }
       places_left -= 1
@@ -40,6 +53,8 @@ fn parse_magnitude(bytes: [u8], places: u8) -> Amount? {
   }
 
   while places_left > 0 and units != 0 {
+    invariant units >= 0 and magnitude_of(bytes, places) == units * pow10(places_left)
+
     units = try Amount.of(units * 10)
     places_left -= 1
   }
@@ -49,11 +64,17 @@ fn parse_magnitude(bytes: [u8], places: u8) -> Amount? {
 
 // Returns none if it isn't a number, or is too large.
 pub fn parse(bytes: [u8]) -> Amount? {
+  claim is_within(result, millionths_of(bytes), -pow10(26), pow10(26))
+
   if bytes.strip_prefix("-") is some(rest) { return -(try parse_magnitude(rest, amount_places)) }
   parse_magnitude(bytes.strip_prefix("+") else bytes, amount_places)
 }
 
-pub fn parse_rate(bytes: [u8]) -> Rate? { Rate.of(try parse_magnitude(bytes, rate_places)) }
+pub fn parse_rate(bytes: [u8]) -> Rate? {
+  claim is_within(result, magnitude_of(bytes, 18), 1, pow10(18))
+
+  Rate.of(try parse_magnitude(bytes, rate_places))
+}
 
 // Whether `estimate` is `value` divided by the rate, to the nearest millionth.
 pub spec fn is_scaled(estimate: Int, value: Int, rate: Int) -> Bool {
