@@ -85,6 +85,7 @@ fn Interval.add_member(edit self, name: Str, member: [u8]) fails Rejection {
 pub fn Interval.add(edit self, input: Line) fails Rejection {
   claim if (old self).has_room_for(input) { succeeds }
   claim if fails { identical(self, old self) }
+  claim if fails reason { (old self).would_exceed(input, reason) }
   claim if succeeds {
     takes_effect(input, old self, self) and @accepted == old @accepted + 1
   }

@@ -62,6 +62,26 @@ spec fn Interval.has_room_for(self, input: Line) -> Bool {
   }
 }
 
+// Whether the line would pass the limit that this reason names.
+pub spec fn Interval.would_exceed(self, input: Line, reason: Rejection) -> Bool {
+  name = input.name
+  match (reason, input.event) {
+    (:too_many_names, :count(_, _)) => not @counters.has(name) and @counters.size == @quotas.names
+    (:too_many_names, :set_gauge(_) | :move_gauge(_)) =>
+      not @gauges.has(name) and @gauges.size == @quotas.names
+    (:too_many_names, :time(_, _)) => not @timers.has(name) and @timers.size == @quotas.names
+    (:too_many_names, :member(_)) => not @sets.has(name) and @sets.size == @quotas.names
+    (:too_many_timings, :time(_, _)) => @timing_count == @quotas.timings
+    (:too_many_members, :member(member)) =>
+      not @has_member(name, member) and @member_count == @quotas.members
+    (:overflow, :count(value, rate)) => not fits(@counters.get(name) else 0, value, rate)
+    (:overflow, :move_gauge(change)) =>
+      not -max_amount <= (@gauges.get(name) else 0) + change <= max_amount
+    (:overflow, :time(_, rate)) => not fits(@timers.get(name)?.count else 0, amount.one, rate)
+    else => false
+  }
+}
+
 pub spec fn Interval.has_metrics_of(self, other: Interval) -> Bool {
   identical(
     (@counters, @gauges, @timers, @sets),

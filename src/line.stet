@@ -63,6 +63,8 @@ pub fn parse(bytes: [u8]) -> Line fails Rejection {
     if spells(bytes, input) { succeeds and result == input }
   }
 
+  claim if fails reason { has_fault(bytes, reason) }
+
   (name_field, after_name) = bytes.cut(':')
   (value, after_value) = (after_name else fail :malformed).cut('|')
   (kind, rate_field) = (after_value else fail :malformed).cut('|')

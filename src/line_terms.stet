@@ -32,3 +32,20 @@ pub spec fn spells(bytes: [u8], input: Line) -> Bool {
     else => false
   }
 }
+
+// Whether the line has the fault that this reason names. It may have others too.
+pub spec fn has_fault(bytes: [u8], reason: Rejection) -> Bool {
+  colon = bytes.find(':') else return reason == :malformed
+  fields = bytes[colon + 1..].parts('|')
+  is_known_type = fields.size >= 2 and fields[1] is "c" | "g" | "ms" | "s"
+  has_rate = fields.size == 3 and fields[2].starts_with("@")
+  match reason {
+    :malformed => fields.size != 2 and not has_rate
+    :bad_name => not is_name(bytes[..colon])
+    :bad_type => fields.size >= 2 and not is_known_type
+    :bad_value => is_known_type
+      and every event: Event { not means(fields[0], fields[1], full_rate, event) }
+    :bad_rate => has_rate and amount.parse_rate(fields[2][1..]) is none
+    :overflow | :too_many_names | :too_many_timings | :too_many_members => false
+  }
+}
