@@ -1,7 +1,9 @@
 // Sorts each datagram's lines into the open interval, keeps their tally, and closes the interval
 // when its time is up. Nothing here waits or reads a clock: a time is how long the server has run.
+part aggregator_terms
+
 import ./interval { Interval }
-import ./line { Rejection }
+import ./line { Line, Rejection }
 
 pub shared port Intake = Aggregator { open_until, span_of, advance, add_datagram, current_tally }
 
@@ -10,21 +12,29 @@ pub type Length = Duration where 1s <= it <= 1h, "must be from 1s to 1h"
 // How many lines have been accepted and rejected since the server started.
 pub data Tally { accepted: Int = 0, rejected: Int = 0, reasons: Map<Rejection, Int> = Map() }
 
-spec fn Tally.lines(self) -> Int { @accepted + @rejected }
-
 pub type Aggregator {
   length: Length,
   open: Interval = Interval.new(),
   tally: Tally = Tally {},
 
-  // How many lines each closed interval had accepted.
-  closed: ProofOnly<List<Int>> = proof_only([]),
+  // How many lines each closed interval had accepted and rejected.
+  closed: ProofOnly<List<(Int, Int)>> = proof_only([]),
 }
-  // Every accepted line counts in exactly one interval, and every rejected one has one reason.
-  claim @tally.accepted == @closed.sum() + @open.accepted
+  // Every line counts in exactly one interval, and every rejected one has one reason.
+  claim @tally.accepted == @closed.sum(counts => counts.0) + @open.accepted
+  claim @tally.rejected == @closed.sum(counts => counts.1) + @open.rejected
   claim @tally.rejected == @tally.reasons.values().sum()
+  claim @open.number >= 0
 
-pub fn Aggregator.new(length: Length) -> Aggregator { Aggregator { length } }
+pub fn Aggregator.new(length: Length) -> Aggregator {
+  claim result.length == length
+    and identical(result.open, Interval.new())
+    and result.tally == Tally {}
+  claim result.open.quotas
+    == interval.Quotas { names: 50_000, timings: 5_000_000, members: 500_000 }
+
+  Aggregator { length }
+}
 
 // Returns when the interval with this number starts and ends.
 pub fn Aggregator.span_of(self, number: Int) -> (Duration, Duration) {
@@ -39,17 +49,19 @@ pub fn Aggregator.advance(edit self, now: Duration) -> Interval? {
   // The interval that `now` falls in is left open, and no interval is opened twice.
   claim @open.number == max(old @open.number, now / @length)
   claim (result is none) == (@open.number == old @open.number)
+  claim if now < forever { (result is none) == (now < (old self).open_until()) }
   claim if result is none { identical(self, old self) }
+  claim identical(@tally, old @tally) and @length == old @length
   claim if result is some(ended) {
     identical(ended, old @open)
-      and @closed == old @closed + [ended.accepted]
+      and @closed == old @closed + [(ended.accepted, ended.rejected)]
       and identical(@open, ended.successor(@open.number))
   }
 
   number = now / @length
   if number <= @open.number { return none }
   next = @open.successor(number)
-  @closed = proof_only(@closed + [@open.accepted])
+  @closed = proof_only(@closed + [(@open.accepted, @open.rejected)])
   replace(edit @open, next)
 }
 
@@ -58,6 +70,8 @@ fn Aggregator.add_line(edit self, bytes: [u8]) {
 
   // A rejected line changes no metric.
   claim if @tally.accepted == old @tally.accepted { @open.has_metrics_of(old @open) }
+
+  claim is_step(bytes, old self, self)
 
   @open.add(line.parse(bytes)) catch reason {
     @open.note_rejection()
@@ -69,19 +83,33 @@ fn Aggregator.add_line(edit self, bytes: [u8]) {
   @tally.accepted += 1
 }
 
-spec fn line_count(datagram: [u8]) -> Int {
-  datagram.split('\n').list().count(part => part != "" and part != "\r")
-}
-
 // Each line stands or falls by itself. An empty line is only padding, and isn't counted.
 pub fn Aggregator.add_datagram(edit self, datagram: [u8]) {
+  spec parts = datagram.parts('\n')
   claim @tally.lines() == old @tally.lines() + line_count(datagram)
   claim @open.number == old @open.number and @closed == old @closed
 
+  // The lines take their turns in order, and nothing else happens.
+  claim any run: Run { run.follows(parts, old self, self) }
+  claim @length == old @length
+
+  // A good line is never lost, whatever is beside it, unless it's tallied as over a limit.
+  claim @tally.good_lines() == old @tally.good_lines() + good_count(parts)
+
+  spec var states: List<Aggregator> = [self]
   for part in datagram.split('\n') {
+    invariant _rest.remaining() == parts[states.size - 1..]
+    invariant Run { states }.follows(parts[..states.size - 1], old self, self)
+    invariant @tally.good_lines() == old @tally.good_lines() + good_count(parts[..states.size - 1])
+
     bytes = part.strip_suffix("\r") else part
     if not bytes.is_empty() { @add_line(bytes) }
+    spec states += [self]
   }
 }
 
-pub fn Aggregator.current_tally(self) -> Tally { @tally }
+pub fn Aggregator.current_tally(self) -> Tally {
+  claim identical(result, @tally)
+
+  @tally
+}

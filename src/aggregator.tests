@@ -32,3 +32,12 @@ test "damage to one line doesn't touch its neighbors" (kind: Kind, value: [u8], 
   expect state.open.counters["hits"] == 3 * one
   expect state.open.accepted + state.open.rejected == 3
 }
+
+test "a line that's over a limit costs only itself too" {
+  var state = Aggregator { length: 10s, open: Interval.new(interval.Quotas { names: 1 }) }
+  state.add_datagram("hits:1e20|c\nviews:1|c\nhits:1|c\nhits:-1e20|c\nhits:2|c")
+  expect state.open.counters == Map.of_pairs([("hits", 2 * one)])
+  expect (state.open.accepted, state.open.rejected) == (3, 2)
+  reasons = Map<Rejection, Int>.of_pairs([(:too_many_names, 1), (:overflow, 1)])
+  expect state.current_tally() == Tally { accepted: 3, rejected: 2, reasons }
+}

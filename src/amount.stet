@@ -24,7 +24,7 @@ fn split_exponent(bytes: [u8]) -> ([u8], Exponent)? {
 
 // Reads a number that has no sign, as a count of 10^-places. A half is rounded up.
 fn parse_magnitude(bytes: [u8], places: u8) -> Amount? {
-  claim is_within(result, magnitude_of(bytes, places), 0, max_amount)
+  claim result == within(magnitude_of(bytes, places), 0, max_amount)
 
   (mantissa, exponent) = try split_exponent(bytes)
   (whole, after_point) = mantissa.cut('.')
@@ -64,14 +64,14 @@ fn parse_magnitude(bytes: [u8], places: u8) -> Amount? {
 
 // Returns none if it isn't a number, or is too large.
 pub fn parse(bytes: [u8]) -> Amount? {
-  claim is_within(result, millionths_of(bytes), -pow10(26), pow10(26))
+  claim result == written_amount(bytes)
 
   if bytes.strip_prefix("-") is some(rest) { return -(try parse_magnitude(rest, amount_places)) }
   parse_magnitude(bytes.strip_prefix("+") else bytes, amount_places)
 }
 
 pub fn parse_rate(bytes: [u8]) -> Rate? {
-  claim is_within(result, magnitude_of(bytes, 18), 1, pow10(18))
+  claim result == written_rate(bytes)
 
   Rate.of(try parse_magnitude(bytes, rate_places))
 }

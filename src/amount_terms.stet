@@ -26,13 +26,20 @@ spec fn magnitude_of(bytes: [u8], places: Int) -> Int? {
   if -999 <= exponent <= 999 { mantissa_value(bytes[..at], places + exponent) } else { none }
 }
 
-// The value of a number that may have a sign, in millionths.
-spec fn millionths_of(bytes: [u8]) -> Int? {
-  if bytes.starts_with("-") { return -(try magnitude_of(bytes[1..], 6)) }
-  magnitude_of(if bytes.starts_with("+") { bytes[1..] } else { bytes }, 6)
+spec fn within(exact: Int?, low: Int, high: Int) -> Int? {
+  if exact is some(number) and low <= number <= high { number } else { none }
 }
 
-// Whether `read` is the exact value if that's from `low` to `high`, and otherwise none.
-spec fn is_within(read: Int?, exact: Int?, low: Int, high: Int) -> Bool {
-  if exact is some(number) and low <= number <= high { read == number } else { read is none }
+// The value of a number that may have a sign, in millionths, if it's within ±10^20.
+pub spec fn written_amount(bytes: [u8]) -> Int? {
+  opaque
+  unsigned = if bytes.starts_with("-") or bytes.starts_with("+") { bytes[1..] } else { bytes }
+  magnitude = try within(magnitude_of(unsigned, 6), 0, pow10(26))
+  if bytes.starts_with("-") { -magnitude } else { magnitude }
+}
+
+// The value of a rate, to 18 places, if it's over 0 and at most 1.
+pub spec fn written_rate(bytes: [u8]) -> Int? {
+  opaque
+  within(magnitude_of(bytes, 18), 1, pow10(18))
 }

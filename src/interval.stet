@@ -91,7 +91,7 @@ pub fn Interval.add(edit self, input: Line) fails Rejection {
   }
 
   claim spares_others(input, old self, self)
-  claim @number == old @number and @rejected == old @rejected
+  claim @number == old @number and @rejected == old @rejected and @quotas == old @quotas
 
   match input.event {
     :count(value, rate) => @count(input.name, value, rate)

@@ -10,7 +10,7 @@ spec fn Interval.has_member(self, name: Str, member: [u8]) -> Bool {
 }
 
 // Whether the line's own metric has changed just as the line says.
-spec fn takes_effect(input: Line, before: Interval, after: Interval) -> Bool {
+pub spec fn takes_effect(input: Line, before: Interval, after: Interval) -> Bool {
   name = input.name
   match input.event {
     :count(value, rate) => after.counters.get(name) is some(total)
@@ -28,7 +28,7 @@ spec fn takes_effect(input: Line, before: Interval, after: Interval) -> Bool {
 }
 
 // Whether every metric but the line's own is as it was.
-spec fn spares_others(input: Line, before: Interval, after: Interval) -> Bool {
+pub spec fn spares_others(input: Line, before: Interval, after: Interval) -> Bool {
   every name: Text {
     own = if name == input.name { some(input.event) } else { none }
     (own is :count(_, _) or after.counters.get(name) == before.counters.get(name))
@@ -46,7 +46,7 @@ spec fn fits(total: Int, value: Int, rate: Int) -> Bool {
 }
 
 // Whether the line is within the quotas, and overflows nothing.
-spec fn Interval.has_room_for(self, input: Line) -> Bool {
+pub spec fn Interval.has_room_for(self, input: Line) -> Bool {
   name = input.name
   match input.event {
     :count(value, rate) => (@counters.has(name) or @counters.size < @quotas.names)

@@ -8,14 +8,15 @@ pub spec fn is_name(name: [u8]) -> Bool {
 }
 
 // Whether a line with this VALUE, TYPE and RATE stands for the event.
-spec fn means(value: [u8], kind: [u8], rate: Rate, event: Event) -> Bool {
+spec fn means(value: [u8], kind: [u8], rate: Int, event: Event) -> Bool {
   is_signed = value.size > 0 and value[0] is '+' | '-'
   match event {
-    :count(number, sampled) => kind == "c" and amount.parse(value) == number and sampled == rate
-    :set_gauge(level) => kind == "g" and not is_signed and amount.parse(value) == level
-    :move_gauge(change) => kind == "g" and is_signed and amount.parse(value) == change
+    :count(number, sampled) =>
+      kind == "c" and amount.written_amount(value) == number and sampled == rate
+    :set_gauge(level) => kind == "g" and not is_signed and amount.written_amount(value) == level
+    :move_gauge(change) => kind == "g" and is_signed and amount.written_amount(value) == change
     :time(timing, sampled) =>
-      kind == "ms" and amount.parse(value) is some(number) and number == timing and sampled == rate
+      kind == "ms" and amount.written_amount(value) == timing and sampled == rate
     :member(member) => kind == "s" and 1 <= value.size <= 200 and member == value
   }
 }
@@ -27,7 +28,7 @@ pub spec fn spells(bytes: [u8], input: Line) -> Bool {
   match bytes[name.size + 1..].parts('|') {
     [value, kind] => means(value, kind, full_rate, input.event)
     [value, kind, last] => last.starts_with("@")
-      and amount.parse_rate(last[1..]) is some(rate)
+      and amount.written_rate(last[1..]) is some(rate)
       and means(value, kind, rate, input.event)
     else => false
   }
@@ -45,7 +46,7 @@ pub spec fn has_fault(bytes: [u8], reason: Rejection) -> Bool {
     :bad_type => fields.size >= 2 and not is_known_type
     :bad_value => is_known_type
       and every event: Event { not means(fields[0], fields[1], full_rate, event) }
-    :bad_rate => has_rate and amount.parse_rate(fields[2][1..]) is none
+    :bad_rate => has_rate and amount.written_rate(fields[2][1..]) is none
     :overflow | :too_many_names | :too_many_timings | :too_many_members => false
   }
 }
