@@ -53,14 +53,18 @@ fn publish(closed: Closed) {
   Archive.add(text)
 }
 
-// Runs until it's canceled.
-pub fn run(socket: net.Socket) {
+// If `deliver` falls behind, reading waits for it, since dropping an interval would lose lines that
+// have been accepted.
+fn collect(socket: net.Socket, deliver: concurrent fn(Closed)) {
   queue.Queue<Closed>.new(1).with_handle(unpublished => {
     _ = tasks.all(
       () => receive(socket, closed => { _ = queue.put(unpublished, closed) }),
       () => {
-        while queue.pop(unpublished) is :ok(closed) { publish(closed) }
+        while queue.pop(unpublished) is :ok(closed) { deliver(closed) }
       },
     )
   })
 }
+
+// Runs until it's canceled.
+pub fn run(socket: net.Socket) { collect(socket, publish) }

@@ -1,0 +1,49 @@
+// A scene's work takes no time, so its printing never falls behind. These tests slow it down.
+import fake_net
+import ./aggregator { Aggregator }
+import ./amount { one }
+import ./history { History }
+
+type Deliveries { intervals: List<Closed> = [] }
+
+fn Deliveries.note(edit self, take closed: Closed) { @intervals.push(closed) }
+
+fn Deliveries.all(self) -> List<Closed> { @intervals }
+
+shared port Delivered = Deliveries { note, all }
+
+with fake_net, Intake = Aggregator.new(1s), Archive = History.new(60), Delivered = Deliveries {}
+
+// Each line's value is a different power of two, so a lost line can't hide a doubled one.
+fn fire_every_half_second(count: Int) {
+  :ok(application) = Udp.connect("127.0.0.1", 8125) else panic("it couldn't connect")
+  for power in 0..count {
+    expect Udp.write(application, "hits:{2.pow(power)}|c\nbad") is :sent
+    _ = tasks.sleep(500ms)
+  }
+}
+
+// Nothing is read while printing is behind, so it catches up after a minute.
+test "no interval is lost, repeated or overtaken when printing falls behind" {
+  socket = net.listen_udp("127.0.0.1", 8125)
+  printing_time = each(0s, 1500ms, 5s, 20s)
+  catches_up = Clock.monotonic() + 1m
+  simulate(
+    only: [],
+    () => tasks.cancel_when(
+      () => {
+        fire_every_half_second(20)
+        _ = tasks.sleep(2m)
+      },
+      () => collect(socket, closed => {
+        if Clock.monotonic() < catches_up { _ = tasks.sleep(printing_time) }
+        Delivered.note(closed)
+      }),
+    ),
+  )
+
+  intervals = Delivered.all().map(closed => closed.contents)
+  expect intervals.sum(each => each.counters.get("hits") else 0) == i128(2.pow(20) - 1) * one
+  expect intervals.sum(each => each.accepted) == 20 and intervals.sum(each => each.rejected) == 20
+  expect every at in 1..intervals.size { intervals[at - 1].number < intervals[at].number }
+}
