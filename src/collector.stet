@@ -19,7 +19,42 @@ fn corrected(date: Moment, measured: Moment) -> Moment {
 
 // One task both reads lines and closes intervals, so a late timer can't put a line in the wrong
 // one.
-fn receive(socket: net.Socket, hand_over: fn(take Closed)) {
+fn receive(
+  socket: net.Socket,
+  unpublished: concurrent fn(take queue.Request<Closed>) -> queue.Response<Closed>,
+) {
+  // Each datagram is added once, just as it came.
+  claim before Udp.receive(_, into, _) {
+    into.is_empty() and Intake.add_datagram.calls.size == Udp.receive.calls.size
+  }
+
+  claim before Intake.add_datagram(bytes) {
+    Intake.add_datagram.calls.size + 1 == Udp.receive.calls.size
+      and last Udp.receive(_, into, _) returned _
+      and bytes == into
+  }
+
+  // First the interval is brought up to a time that was read after the datagram was.
+  claim before Intake.add_datagram(_) {
+    after Udp.receive returned _ { Intake.advance called }
+  }
+
+  claim before Intake.advance(now) {
+    after Udp.receive returned _ { Clock.monotonic called }
+      and last Clock.monotonic returned time
+      and Clock.monotonic.calls[0].result is some(start)
+      and now == time - start
+  }
+
+  // Each interval that closes is put in the queue once, by the call that waits for room.
+  claim before queue.put<Closed>(_, closed) {
+    last Intake.advance returned some(ended) and identical(closed.contents, ended)
+  }
+
+  claim before Intake.add_datagram(_) {
+    queue.put.calls.size == Intake.advance.calls.count(call => call.result is some(some(_)))
+  }
+
   started = Clock.monotonic()
   var start_date = Clock.now(), datagram = List<u8>()
   datagram.reserve(max_datagram_size + 1)  // Spare room makes receiving twice as fast.
@@ -40,7 +75,8 @@ fn receive(socket: net.Socket, hand_over: fn(take Closed)) {
     if Intake.advance(now) is some(contents) {
       (start, end) = Intake.span_of(contents.number)
       start_date = corrected(start_date, Clock.now() - (Clock.monotonic() - started))
-      hand_over(Closed { contents, start: start_date + start, end: start_date + end })
+      closed = Closed { contents, start: start_date + start, end: start_date + end }
+      _ = queue.put(unpublished, closed)  // This only gives up at a shutdown.
     }
 
     Intake.add_datagram(datagram)
@@ -49,6 +85,9 @@ fn receive(socket: net.Socket, hand_over: fn(take Closed)) {
 
 // Sorting and printing a large interval is slow, so another thread does it while lines keep coming.
 fn publish(closed: Closed) {
+  claim before Archive.add(text) { text.value == report.render(closed) }
+  claim Archive.add.calls.size <= 1
+
   text = cores.compute(() => Frozen.of(report.render(closed))) else return  // It's shutting down.
   Archive.add(text)
 }
@@ -58,7 +97,7 @@ fn publish(closed: Closed) {
 fn collect(socket: net.Socket, deliver: concurrent fn(Closed)) {
   queue.Queue<Closed>.new(1).with_handle(unpublished => {
     _ = tasks.all(
-      () => receive(socket, closed => { _ = queue.put(unpublished, closed) }),
+      () => receive(socket, unpublished),
       () => {
         while queue.pop(unpublished) is :ok(closed) { deliver(closed) }
       },

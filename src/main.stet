@@ -21,6 +21,12 @@ data Options is cli.Cli {
   keep: Keep = 60,         // how many intervals readers can fetch
 }
 
+// An application is sent nothing, so it has nothing to wait for.
+claim never uses Udp except [Udp.listen, Udp.receive]
+
+// An interval that was closed anywhere else would never be published.
+claim never uses Aggregator.advance except [collector.receive]
+
 // The exit code is 2 for a bad option, and 1 for any other failure.
 fn main() {
   Options { udp, tcp, interval, keep } = cli.read<Options>("statsd")
