@@ -37,12 +37,32 @@ fn tally_text(tally: Tally) -> Text {
 }
 
 fn send_reports(edit connection: listener.Connection, reports: [Frozen<Text>]) {
+  // Each report is sent once, in order. If one is left out this fails, so no `end` follows.
+  claim before listener.Connection.send(_, bytes) {
+    reports.get(listener.Connection.send.calls.size) is some(report) and bytes == report.bytes
+  }
+
+  claim if succeeds {
+    listener.Connection.send.calls.size == reports.size and listener.Connection.send never failed
+  }
+
   tasks.limit_waits(reply_timeout, () => {
     for report in reports { connection.send(report.value) }
   })
 }
 
 pub fn handle_connection(edit connection: listener.Connection) {
+  // A reader is sent what the history gave for the count that it asked for.
+  claim before Archive.recent(count) {
+    last parse_command returned some(:recent(asked)) and count == asked
+  }
+
+  claim before send_reports(_, reports) {
+    last Archive.recent returned latest and reports == latest
+  }
+
+  claim if succeeds { send_reports never failed }
+
   loop {
     connection.mark_idle()  // A shutdown doesn't wait for a connection that is between requests.
     request = connection.read_line(max_command_size)
