@@ -98,14 +98,21 @@ pub proof fn one_in_n_is_exact(estimate: Amount, value: Amount, rate: Rate, n: S
 
 // Writes a plain decimal, with no trailing zeros.
 pub fn text(value: Amount) -> Text {
+  claim written_amount(result.bytes) == value
+
   sign = if value < 0 { "-" } else { "" }
   whole = value.abs() / one
   var fraction = Int(value.abs() % one), places = amount_places
+  proof whole_reads_back(sign.bytes, whole)
   if fraction == 0 { return "{sign}{whole}" }
   while fraction % 10 == 0 {
+    invariant 1 <= places <= 6 and 0 < fraction < pow10(places)
+    invariant fraction * pow10(6 - places) == value.abs() % one
+
     fraction /= 10
     places -= 1
   }
 
+  proof fraction_reads_back(sign.bytes, whole, fraction, places)
   "{sign}{whole}.{fraction.zero_pad(places)}"
 }

@@ -1,7 +1,7 @@
-// The terms and lemmas behind the proof of parse_magnitude.
+// The terms and lemmas behind the proofs of parse_magnitude and text.
 part of amount
 
-// The state of its loop once it has read these digits.
+// The state of parse_magnitude's loop once it has read these digits.
 spec fn has_read(digits: [u8], places_at_start: Int, places_left: Int, units: Int) -> Bool {
   are_digits(digits)
     and places_left == places_at_start - digits.size
@@ -53,4 +53,51 @@ proof fn next_digit(digits: [u8], done: Int, shift: Int) {
 
   one_more_digit(number, digit, shift)
   if are_digits(digits) { rest_only_adds(digits, done + 1, shift - 1) }
+}
+
+proof fn digits_join(a: [u8], b: [u8]) {
+  decreases b.size
+  claim value_of_digits(a + b, 10)
+    == value_of_digits(a, 10) * pow10(b.size) + value_of_digits(b, 10)
+
+  if b.size > 0 { digits_join(a, b[..b.size - 1]) }
+}
+
+proof fn sign_reads_back(sign: [u8], mantissa: [u8], magnitude: Int) {
+  require sign == "" or sign == "-"
+  require mantissa.size > 0 and every byte in mantissa { byte is '0'..='9' | '.' }
+  require mantissa_value(mantissa, 6) == magnitude and 0 <= magnitude <= pow10(26)
+  claim written_amount(sign + mantissa) == if sign == "-" { -magnitude } else { magnitude }
+
+  prove magnitude_of(mantissa, 6) == magnitude
+}
+
+proof fn whole_reads_back(sign: [u8], whole: Int) {
+  require sign == "" or sign == "-", 0 <= whole <= pow10(20)
+  claim written_amount(sign + decimal(whole)) == (if sign == "-" { -whole } else { whole }) * one
+
+  decimal_back(whole)
+  sign_reads_back(sign, decimal(whole), whole * one)
+}
+
+proof fn fraction_reads_back(sign: [u8], whole: Int, fraction: Int, places: Int) {
+  require sign == "" or sign == "-", 0 <= whole < pow10(20)
+  require 1 <= places <= 6 and 0 <= fraction < pow10(places)
+
+  spec magnitude = whole * one + fraction * pow10(6 - places)
+  spec mantissa = decimal(whole) + ['.'] + zero_padded(fraction, places)
+  claim written_amount(sign + mantissa) == if sign == "-" { -magnitude } else { magnitude }
+
+  decimal_back(whole)
+  number_reads_back(fraction, places)
+  prove zero_padded(fraction, places).size == places by { cases places }
+  prove value_of_digits(zero_padded(fraction, places), 10) == fraction
+  digits_join(decimal(whole), zero_padded(fraction, places))
+  prove mantissa.find_or_end('.') == decimal(whole).size
+  prove mantissa_value(mantissa, 6) == (whole * pow10(places) + fraction) * pow10(6 - places)
+  prove (whole * pow10(places) + fraction) * pow10(6 - places) == magnitude <= pow10(26) by {
+    cases places
+  }
+
+  sign_reads_back(sign, mantissa, magnitude)
 }
