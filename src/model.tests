@@ -1,9 +1,18 @@
-// Compares the aggregator and its reports with a slow model, which was written from the README and
-// calls none of their code. The model keeps every good line, and goes through them for each figure.
+// Compares the aggregator's reports, and then the whole server's replies, with a slow model. That
+// was written from the README and calls none of their code. It keeps every line, and goes through
+// them for each figure.
+import server/scenarios { udp_connect_to, wait, write_bytes }
 import ./aggregator { Aggregator }
+import ./main
 import ./report { Closed }
 
-type Name = a | b
+// These are in the order that a report lists them.
+table Name | text: Str {
+  capital  | "B"
+  short    | "a"
+  dotted   | "a.b"
+}
+
 type Value = Int where 0 <= it <= 9
 
 table Sampling | suffix: Str | factor: Int {
@@ -12,31 +21,36 @@ table Sampling | suffix: Str | factor: Int {
   tenth        | "|@0.1"     | 10
 }
 
-table Junk        | text: Str {
-  no_type         | "a:1"
-  no_name         | ":1|c"
-  no_number       | "a:x|g"
-  zero_rate       | "a:1|c|@0"
-  negative_timing | "a:-1|ms"
+table Junk        | text: Str       | reason: Str {
+  no_type         | "a:1"           | "malformed"
+  tagged          | "a:1|s|#x"      | "malformed"
+  no_name         | ":1|c"          | "bad_name"
+  histogram       | "a:1|h"         | "bad_type"
+  no_number       | "a:x|g"         | "bad_value"
+  negative_timing | "a:-1|ms"       | "bad_value"
+  zero_rate       | "a:1|c|@0"      | "bad_rate"
+  high_gauge_rate | "a:1|g|@2"      | "bad_rate"
+  high_set_rate   | "a:1|s|@2"      | "bad_rate"
+  too_large       | "a:1e20|c|@0.5" | "overflow"
 }
 
 type Sent =
   | count(Name, Value, Sampling)
-  | set(Name, Value)
-  | raise(Name, Value)
-  | lower(Name, Value)
+  | set(Name, Value, Sampling)
+  | raise(Name, Value, Sampling)
+  | lower(Name, Value, Sampling)
   | time(Name, Value, Sampling)
-  | member(Name, Value)
+  | member(Name, Value, Sampling)
   | junk(Junk)
 
 fn Sent.text(self) -> Text {
   match self {
-    :count(name, value, sampling) => "{name}:{value}|c{sampling.suffix}"
-    :set(name, value) => "{name}:{value}|g"
-    :raise(name, value) => "{name}:+{value}|g"
-    :lower(name, value) => "{name}:-{value}|g"
-    :time(name, value, sampling) => "{name}:{value}|ms{sampling.suffix}"
-    :member(name, value) => "{name}:{value}|s"
+    :count(name, value, sampling) => "{name.text}:{value}|c{sampling.suffix}"
+    :set(name, value, sampling) => "{name.text}:{value}|g{sampling.suffix}"
+    :raise(name, value, sampling) => "{name.text}:+{value}|g{sampling.suffix}"
+    :lower(name, value, sampling) => "{name.text}:-{value}|g{sampling.suffix}"
+    :time(name, value, sampling) => "{name.text}:{value}|ms{sampling.suffix}"
+    :member(name, value, sampling) => "{name.text}:{value}|s{sampling.suffix}"
     :junk(junk) => junk.text
   }
 }
@@ -49,21 +63,21 @@ fn counter_line(wanted: Name, lines: [Sent]) -> Text? {
     }
   }
 
-  "counter {wanted} {try total}"
+  "counter {wanted.text} {try total}"
 }
 
 fn gauge_line(wanted: Name, lines_since_start: [Sent]) -> Text? {
   var level: Int? = none
   for sent in lines_since_start {
     match sent {
-      :set(name, value) if name == wanted => level = value
-      :raise(name, value) if name == wanted => level = (level else 0) + value
-      :lower(name, value) if name == wanted => level = (level else 0) - value
+      :set(name, value, _) if name == wanted => level = value
+      :raise(name, value, _) if name == wanted => level = (level else 0) + value
+      :lower(name, value, _) if name == wanted => level = (level else 0) - value
       else => {}
     }
   }
 
-  "gauge {wanted} {try level}"
+  "gauge {wanted.text} {try level}"
 }
 
 // Writes a quotient to the nearest millionth, where a tie goes to the even one.
@@ -84,7 +98,7 @@ fn timer_line(wanted: Name, lines: [Sent]) -> Text? {
     }
   }
 
-  var text = "timer {wanted} count={count} samples={timings.size} min={try timings.min()}"
+  var text = "timer {wanted.text} count={count} samples={timings.size} min={try timings.min()}"
   for percent in [50, 90, 95, 99] {
     covering = timings.filter(top => 100 * timings.count(t => t <= top) >= percent * timings.size)
     text.add(" p{percent}={try covering.min()}")
@@ -96,10 +110,10 @@ fn timer_line(wanted: Name, lines: [Sent]) -> Text? {
 fn set_line(wanted: Name, lines: [Sent]) -> Text? {
   var distinct = 0
   for value in 0..=9 {
-    if lines.has(:member(wanted, value)) { distinct += 1 }
+    if Sampling.all.any(sampling => lines.has(:member(wanted, value, sampling))) { distinct += 1 }
   }
 
-  if distinct == 0 { none } else { "set {wanted} {distinct}" }
+  if distinct == 0 { none } else { "set {wanted.text} {distinct}" }
 }
 
 fn expected_metrics(lines: [Sent], lines_since_start: [Sent]) -> List<Text> {
@@ -107,6 +121,18 @@ fn expected_metrics(lines: [Sent], lines_since_start: [Sent]) -> List<Text> {
     + Name.all.filter_map(name => gauge_line(name, lines_since_start))
     + Name.all.filter_map(name => timer_line(name, lines))
     + Name.all.filter_map(name => set_line(name, lines))
+}
+
+// The lines of the reply to `rejected`.
+fn expected_tally(lines: [Sent]) -> List<Text> {
+  reasons = lines.filter_map(sent => if sent is :junk(junk) { junk.reason } else { none })
+  var reply: List<Text> = ["lines accepted={lines.size - reasons.size} rejected={reasons.size}"]
+  for reason in "malformed bad_name bad_type bad_value bad_rate overflow".words() {
+    reply.push("rejected {reason} {reasons.count(each => each == reason)}")
+  }
+
+  for quota in ["names", "timings", "members"] { reply.push("rejected too_many_{quota} 0") }
+  reply + ["end"]
 }
 
 type Datagram = List<Sent>
@@ -131,4 +157,44 @@ test "every report agrees with the model" (intervals: List<List<Datagram>>) {
     expect heading.ends_with(" accepted={lines.size - rejected} rejected={rejected}")
     expect metrics == expected_metrics(lines, lines_since_start)
   }
+}
+
+table Ending | text: Str {
+  lf         | "\n"
+  crlf       | "\r\n"
+  padded     | "\n\r\n\n"
+}
+
+type FewIntervals = List<List<Datagram>> where it.size <= 5
+
+fn ask(command: Str) -> List<Text> {
+  write_bytes("reader", "{command}\n", 1s).bytes().utf8_lossy().lines().map(text => Text(text))
+}
+
+test "every reply agrees with the model" (intervals: FewIntervals, ending: Ending) with scenarios {
+  settings = "--udp 127.0.0.1:8125 --tcp 127.0.0.1:8090 --interval 30s --keep 3"
+  scenarios.run(main.main, settings: settings.words().list(), () => {
+    udp_connect_to("app", 8125)
+    var lines_since_start = List<Sent>(), reports = List<List<Text>>()
+    for number, datagrams in intervals {
+      for datagram in datagrams {
+        _ = write_bytes("app", datagram.map(sent => sent.text() + ending.text).join(""), 1ms)
+      }
+
+      lines = datagrams.flatten()
+      lines_since_start.extend(lines)
+      rejected = lines.count(sent => sent is :junk(_))
+      heading = "interval {number} accepted={lines.size - rejected} rejected={rejected}"
+      reports.push([heading] + expected_metrics(lines, lines_since_start))
+
+      wait(30s)
+      expect ask("rejected") == expected_tally(lines_since_start)
+      for count in [1, 2, 9] {
+        reply = ask("recent {count}")
+        undated =
+          reply.map(text => text.words().filter(word => not word.contains("=2027-")).join(" "))
+        expect undated == reports.last_items(min(count, 3)).flatten() + ["end"]
+      }
+    }
+  })
 }
