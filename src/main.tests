@@ -101,10 +101,25 @@ test "the options set the length of an interval, and how many are kept" {
   })
 }
 
+test "sixty intervals are kept by default" {
+  with_server(() => {
+    wait(615s)
+    headings = undated(ask("recent 999")).filter(text => text != "end")
+    expect headings == List.filled_by(60, i => "interval {i + 1} accepted=0 rejected=0")
+  })
+}
+
 test "an option that's out of range is refused" {
   scenarios.run(main, autostart: false, () => {
     option = each("--interval 0s", "--interval 2h", "--keep 0")
     expect run_command("{addresses} {option}").exit_code == 2
+  })
+}
+
+test "a second server exits if either of its ports is taken" {
+  with_server(() => {
+    (udp, tcp) = each((8125, 8091), (8126, 8090))
+    expect run_command("--udp 127.0.0.1:{udp} --tcp 127.0.0.1:{tcp}").exit_code == 1
   })
 }
 
@@ -174,6 +189,24 @@ test "a reader that stops reading holds up nobody, and is cut off after a minute
     rest = write_bytes("stalled", "", 1s)
     expect rest.is_closed()
     expect not concat([stalled.bytes(), rest.bytes()]).ends_with("end\n")
+  })
+}
+
+test "a reader is disconnected after a minute of silence, and no sooner" {
+  with_server(() => {
+    expect ask("recent") == "end\n"
+    wait(58s)
+    expect not write_bytes("reader", "", 1s).is_closed()
+    wait(2s)
+    expect write_bytes("reader", "", 1s).is_closed()
+  })
+}
+
+test "commands that arrive together are answered in order" {
+  with_server(() => {
+    fire("hits:1|c")
+    wait(10s)
+    expect ask("recent\r\nrejected\nrecent 0") == ask("recent") + ask("rejected") + "end\n"
   })
 }
 
