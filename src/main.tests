@@ -243,6 +243,14 @@ test "a bad command closes the connection" {
   })
 }
 
+test "a command that never ends is cut off" {
+  with_server(() => {
+    reply = write_bytes("reader", "recent" + " ".repeat(300), 1s)
+    expect reply.bytes() == "error bad command\n"
+    expect reply.is_closed()
+  })
+}
+
 test "a shutdown doesn't wait for an idle reader" {
   with_server(() => {
     expect ask("rejected").ends_with("end\n")

@@ -13,12 +13,22 @@ table Name | text: Str {
   dotted   | "a.b"
 }
 
-type Value = Int where 0 <= it <= 9
+// The model counts in millionths.
+table Value | text: Str  | millionths: Int {
+  zero      | "0"        | 0
+  tiny      | "0.000002" | 2
+  tenth     | "0.1"      | 100_000
+  one       | "1"        | 1_000_000
+  one_again | "1.0"      | 1_000_000
+  mixed     | "2.75"     | 2_750_000
+  large     | "3e4"      | 30_000_000_000
+}
 
-table Sampling | suffix: Str | factor: Int {
-  always       | ""          | 1
-  half         | "|@0.5"     | 2
-  tenth        | "|@0.1"     | 10
+// Each line stands for `events` millionths of an event.
+table Sampling | suffix: Str | events: Int {
+  always       | ""          | 1_000_000
+  two_fifths   | "|@0.4"     | 2_500_000
+  tenth        | "|@0.1"     | 10_000_000
 }
 
 table Junk        | text: Str       | reason: Str {
@@ -36,6 +46,7 @@ table Junk        | text: Str       | reason: Str {
 
 type Sent =
   | count(Name, Value, Sampling)
+  | take_back(Name, Value, Sampling)
   | set(Name, Value, Sampling)
   | raise(Name, Value, Sampling)
   | lower(Name, Value, Sampling)
@@ -45,74 +56,89 @@ type Sent =
 
 fn Sent.text(self) -> Text {
   match self {
-    :count(name, value, sampling) => "{name.text}:{value}|c{sampling.suffix}"
-    :set(name, value, sampling) => "{name.text}:{value}|g{sampling.suffix}"
-    :raise(name, value, sampling) => "{name.text}:+{value}|g{sampling.suffix}"
-    :lower(name, value, sampling) => "{name.text}:-{value}|g{sampling.suffix}"
-    :time(name, value, sampling) => "{name.text}:{value}|ms{sampling.suffix}"
-    :member(name, value, sampling) => "{name.text}:{value}|s{sampling.suffix}"
+    :count(name, value, sampling) => "{name.text}:{value.text}|c{sampling.suffix}"
+    :take_back(name, value, sampling) => "{name.text}:-{value.text}|c{sampling.suffix}"
+    :set(name, value, sampling) => "{name.text}:{value.text}|g{sampling.suffix}"
+    :raise(name, value, sampling) => "{name.text}:+{value.text}|g{sampling.suffix}"
+    :lower(name, value, sampling) => "{name.text}:-{value.text}|g{sampling.suffix}"
+    :time(name, value, sampling) => "{name.text}:{value.text}|ms{sampling.suffix}"
+    :member(name, value, sampling) => "{name.text}:{value.text}|s{sampling.suffix}"
     :junk(junk) => junk.text
   }
+}
+
+fn decimal_text(millionths: Int) -> Text {
+  sign = if millionths < 0 { "-" } else { "" }
+  digits = "{millionths.abs() / 1_000_000}.{(millionths.abs() % 1_000_000).zero_pad(6)}"
+  sign + digits.trim_end_chars("0").trim_suffix(".")
+}
+
+fn scaled(value: Value, sampling: Sampling) -> Int {
+  value.millionths * sampling.events / 1_000_000
 }
 
 fn counter_line(wanted: Name, lines: [Sent]) -> Text? {
   var total: Int? = none
   for sent in lines {
-    if sent is :count(name, value, sampling) and name == wanted {
-      total = (total else 0) + value * sampling.factor
+    match sent {
+      :count(name, value, sampling) if name == wanted =>
+        total = (total else 0) + scaled(value, sampling)
+      :take_back(name, value, sampling) if name == wanted =>
+        total = (total else 0) - scaled(value, sampling)
+      else => {}
     }
   }
 
-  "counter {wanted.text} {try total}"
+  "counter {wanted.text} {decimal_text(try total)}"
 }
 
 fn gauge_line(wanted: Name, lines_since_start: [Sent]) -> Text? {
   var level: Int? = none
   for sent in lines_since_start {
     match sent {
-      :set(name, value, _) if name == wanted => level = value
-      :raise(name, value, _) if name == wanted => level = (level else 0) + value
-      :lower(name, value, _) if name == wanted => level = (level else 0) - value
+      :set(name, value, _) if name == wanted => level = value.millionths
+      :raise(name, value, _) if name == wanted => level = (level else 0) + value.millionths
+      :lower(name, value, _) if name == wanted => level = (level else 0) - value.millionths
       else => {}
     }
   }
 
-  "gauge {wanted.text} {try level}"
+  "gauge {wanted.text} {decimal_text(try level)}"
 }
 
-// Writes a quotient to the nearest millionth, where a tie goes to the even one.
-fn quotient_text(total: Int, count: Int) -> Text {
-  var millionths = total * 1_000_000 / count
-  twice_left_over = total * 1_000_000 % count * 2
-  if twice_left_over > count or twice_left_over == count and millionths % 2 == 1 { millionths += 1 }
-  six_places = "{millionths / 1_000_000}.{(millionths % 1_000_000).zero_pad(6)}"
-  six_places.trim_end_chars("0").trim_suffix(".")
+// The nearest whole number, where a tie goes to the even one.
+fn average(timings: [Int]) -> Int {
+  below = timings.sum() / timings.size
+  twice_left_over = timings.sum() % timings.size * 2
+  is_tie = twice_left_over == timings.size
+  if twice_left_over > timings.size or is_tie and below % 2 == 1 { below + 1 } else { below }
 }
 
 fn timer_line(wanted: Name, lines: [Sent]) -> Text? {
   var count = 0, timings = List<Int>()
   for sent in lines {
     if sent is :time(name, value, sampling) and name == wanted {
-      count += sampling.factor
-      timings.push(value)
+      count += sampling.events
+      timings.push(value.millionths)
     }
   }
 
-  var text = "timer {wanted.text} count={count} samples={timings.size} min={try timings.min()}"
+  var text = "timer {wanted.text} count={decimal_text(count)} samples={timings.size}"
+  text.add(" min={decimal_text(try timings.min())}")
   for percent in [50, 90, 95, 99] {
     covering = timings.filter(top => 100 * timings.count(t => t <= top) >= percent * timings.size)
-    text.add(" p{percent}={try covering.min()}")
+    text.add(" p{percent}={decimal_text(try covering.min())}")
   }
 
-  "{text} max={try timings.max()} mean={quotient_text(timings.sum(), timings.size)}"
+  "{text} max={decimal_text(try timings.max())} mean={decimal_text(average(timings))}"
 }
 
 fn set_line(wanted: Name, lines: [Sent]) -> Text? {
-  var distinct = 0
-  for value in 0..=9 {
-    if Sampling.all.any(sampling => lines.has(:member(wanted, value, sampling))) { distinct += 1 }
-  }
-
+  distinct = Value.all.count(
+    value => lines.any(
+      sent => sent is :member(name, member, _) and name == wanted and member == value
+    )
+  )
   if distinct == 0 { none } else { "set {wanted.text} {distinct}" }
 }
 
