@@ -84,12 +84,19 @@ fn receive(
 }
 
 // Sorting and printing a large interval is slow, so another thread does it while lines keep coming.
+// Returns none at a shutdown. It mustn't be given a time limit, which would lose the interval too.
+fn print(closed: Closed) -> Frozen<Text>? {
+  claim if result is some(text) { text.value == report.render(closed) }
+
+  cores.compute(() => Frozen.of(report.render(closed)))
+}
+
 fn publish(closed: Closed) {
   claim before Archive.add(text) { text.value == report.render(closed) }
   claim Archive.add.calls.size <= 1
+  claim Archive.add called or print returned none
 
-  text = cores.compute(() => Frozen.of(report.render(closed))) else return  // It's shutting down.
-  Archive.add(text)
+  Archive.add(print(closed) else return)
 }
 
 // If `deliver` falls behind, reading waits for it, since dropping an interval would lose lines that
@@ -106,4 +113,13 @@ fn collect(socket: net.Socket, deliver: concurrent fn(Closed)) {
 }
 
 // Runs until it's canceled.
-pub fn run(socket: net.Socket) { collect(socket, publish) }
+pub fn run(socket: net.Socket) {
+  // Each interval that's taken from the queue is published once, before the next is taken.
+  claim before publish(closed) {
+    last queue.pop<Closed> returned :ok(popped) and identical(closed, popped)
+  }
+
+  claim before queue.pop<Closed>(_) { publish.calls.size == queue.pop.calls.size }
+
+  collect(socket, publish)
+}
