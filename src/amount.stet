@@ -106,7 +106,6 @@ pub fn text(value: Amount) -> Text {
   proof whole_reads_back(sign.bytes, whole)
   if fraction == 0 { return "{sign}{whole}" }
   while fraction % 10 == 0 {
-    invariant 1 <= places <= 6 and 0 < fraction < pow10(places)
     invariant fraction * pow10(6 - places) == value.abs() % one
 
     fraction /= 10

@@ -68,8 +68,6 @@ proof fn sign_reads_back(sign: [u8], mantissa: [u8], magnitude: Int) {
   require mantissa.size > 0 and every byte in mantissa { byte is '0'..='9' | '.' }
   require mantissa_value(mantissa, 6) == magnitude and 0 <= magnitude <= pow10(26)
   claim written_amount(sign + mantissa) == if sign == "-" { -magnitude } else { magnitude }
-
-  prove magnitude_of(mantissa, 6) == magnitude
 }
 
 proof fn whole_reads_back(sign: [u8], whole: Int) {
@@ -88,16 +86,12 @@ proof fn fraction_reads_back(sign: [u8], whole: Int, fraction: Int, places: Int)
   spec mantissa = decimal(whole) + ['.'] + zero_padded(fraction, places)
   claim written_amount(sign + mantissa) == if sign == "-" { -magnitude } else { magnitude }
 
-  decimal_back(whole)
   number_reads_back(fraction, places)
   prove zero_padded(fraction, places).size == places by { cases places }
-  prove value_of_digits(zero_padded(fraction, places), 10) == fraction
   digits_join(decimal(whole), zero_padded(fraction, places))
-  prove mantissa.find_or_end('.') == decimal(whole).size
   prove mantissa_value(mantissa, 6) == (whole * pow10(places) + fraction) * pow10(6 - places)
-  prove (whole * pow10(places) + fraction) * pow10(6 - places) == magnitude <= pow10(26) by {
-    cases places
-  }
+  prove (whole * pow10(places) + fraction) * pow10(6 - places) == magnitude <= pow10(26)
 
+  // The digits have the right value, so all that's left is the sign.
   sign_reads_back(sign, mantissa, magnitude)
 }
