@@ -67,23 +67,50 @@ add 256 MiB. The server has no lower ceiling of its own, so leave it room for a 
 
 ## What's proved
 
-These are about lines once they've been parsed, and intervals before they're printed.
+From a datagram's bytes to the open interval:
 
-- Every accepted line counts in exactly one interval, and no interval is opened twice.
+- A line is read just as "Sending" says, and no other line is accepted. Its number and rate are
+  their exact values, rounded once. The limit of 10^12 on a timing is only tested.
+- A datagram's lines take effect in order. A good one is accepted whatever is beside it, unless it
+  would pass a quota or overflow.
 - An accepted line changes its own metric as the first table says, and no other. Scaling is right to
   the nearest millionth, and exact when the rate is exactly one in n, as 0.1 is.
-- A line that's within the quotas and overflows nothing is accepted.
-- Each nonempty line of a datagram is tallied once, and a rejected one changes no metric.
+- A rejected line changes no metric, and is tallied once, under a reason that's true of it.
+- Each datagram that's read is added once, to the interval that the steady clock then falls in.
+- The server sends nothing over UDP.
+
+From one interval to the next:
+
+- Every line counts in exactly one interval, so the intervals' `accepted` and `rejected` add up to
+  the tally's. No interval is opened twice.
 - A new interval has the last one's gauges, and no counters, timers or sets.
-- A timer's minimum, maximum and percentiles are timings that it got, at the right ranks.
-- An interval stays within its quotas, and the history within its limits.
-- No overflow or bad index in this program's own code can stop it, short of a count of lines
-  passing 2^63. Running out of memory or a failed UDP socket can.
+- An interval stays within its quotas.
+
+From a closed interval to a reader:
+
+- Each closed interval is offered once to the printer's queue, by the call that waits for room. Each
+  one that comes out of the queue is printed and added to the history once, unless printing is
+  interrupted. That the queue passes them all on, in order, is only tested. So is that nothing but a
+  shutdown interrupts the wait, and no check covers that for printing.
+- A timer's minimum, maximum and percentiles are timings that it got, at the right ranks, and its
+  mean is right to the nearest millionth. A printed number reads back as the same value. Putting
+  each figure in its place in a report is only tested.
+- The history has the latest reports, in order, and stays within its limits. It drops one only if
+  there's no room for it.
+- `recent N` sends the latest N of those, or all if there are fewer, oldest first and once each.
+
+No overflow or bad index in this program's own code can stop it, short of a count of lines passing
+2^63. Running out of memory or a failed UDP socket can.
 
 ## What's only tested
 
-Parsing lines and numbers, handing each parsed line to the open interval, printing reports and means,
-passing a finished interval on to readers, the clock, the commands, and that a slow reader holds up
-nobody. The tests compare reports with a slow model, run the whole server on a simulated network,
-and fill every quota in the built program.
-slow/trickling_reader.py takes over a minute, so it's run by hand.
+Besides what's named above: the options and starting up, waking when a quiet interval ends, an
+interval's dates, reading commands, printing the tally, ending a reply, the time limits on readers,
+and that a slow reader holds up nobody.
+
+The tests compare reports and the whole server's replies with a slow model, race senders and readers
+on a simulated network, and make printing fall behind. Scripts fill every quota in the built
+program, flood it and suspend it. slow/trickling_reader.py takes over a minute, so it's run by hand.
+
+Nothing checks the speed and memory figures above, which were measured once, or that printing stays
+off the thread that reads lines, or the reply `error too many readers` from a server that's full.
