@@ -34,6 +34,8 @@ fn receive(
       and bytes == into
   }
 
+  claim if succeeds { Intake.add_datagram.calls.size == Udp.receive.calls.size }
+
   // First the interval is brought up to a time that was read after the datagram was.
   claim before Intake.add_datagram(_) {
     after Udp.receive returned _ { Intake.advance called }

@@ -63,6 +63,16 @@ pub fn handle_connection(edit connection: listener.Connection) {
 
   claim if succeeds { send_reports never failed }
 
+  // Each `recent` is answered once, before the next command is read.
+  claim before listener.Connection.read_line {
+    after parse_command returned some(:recent(_)) { send_reports returned _ }
+  }
+
+  claim before send_reports { send_reports.calls.size + 1 == Archive.recent.calls.size }
+  claim before Archive.recent {
+    after Archive.recent returned _ { parse_command called }
+  }
+
   loop {
     connection.mark_idle()  // A shutdown doesn't wait for a connection that is between requests.
     request = connection.read_line(max_command_size)
