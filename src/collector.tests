@@ -47,3 +47,19 @@ test "no interval is lost, repeated or overtaken when printing falls behind" {
   expect intervals.sum(each => each.accepted) == 20 and intervals.sum(each => each.rejected) == 20
   expect every at in 1..intervals.size { intervals[at - 1].number < intervals[at].number }
 }
+
+test "lines are still read while printing stays slower than an interval" {
+  socket = net.listen_udp("127.0.0.1", 8125)
+  tasks.cancel_when(
+    () => {
+      fire_every_half_second(40)
+      _ = tasks.sleep(1m)
+    },
+    () => collect(socket, closed => {
+      _ = tasks.sleep(2500ms)
+      Delivered.note(closed)
+    }),
+  )
+
+  expect Delivered.all().sum(closed => closed.contents.accepted) == 40
+}
