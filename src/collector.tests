@@ -1,5 +1,6 @@
 // A scene's work takes no time, so its printing never falls behind. These tests slow it down.
 import fake_net
+import sim
 import ./aggregator { Aggregator }
 import ./amount { one }
 import ./history { History }
@@ -62,4 +63,41 @@ test "lines are still read while printing stays slower than an interval" {
   )
 
   expect Delivered.all().sum(closed => closed.contents.accepted) == 40
+}
+
+type Tenths = Int where 0 <= it <= 50
+type Delays = List<Tenths> where 1 <= it.size <= 12
+
+// The printing times repeat for ever. Lines are sent between the tenths of a second, so none ties
+// with the end of an interval.
+test "no report leaves out a line that was waiting to be read" (gaps: Delays, printing: Delays) {
+  sim.set_max_delay(0ms)
+  socket = net.listen_udp("127.0.0.1", 8125)
+  var sent_at = List<Moment>()
+  tasks.cancel_when(
+    () => {
+      :ok(application) = Udp.connect("127.0.0.1", 8125) else panic("it couldn't connect")
+      _ = tasks.sleep(50ms)
+      for gap in gaps {
+        _ = tasks.sleep(100ms * gap)
+        expect Udp.write(application, "hits:1|c") is :sent
+        sent_at.push(Clock.now())
+      }
+
+      _ = tasks.sleep(30s)
+    },
+    () => collect(socket, closed => {
+      _ = tasks.sleep(100ms * printing[Delivered.all().size % printing.size])
+      Delivered.note(closed)
+    }),
+  )
+
+  // By the end of each report, every line that had been sent is counted, and no later one.
+  var counted = 0
+  for closed in Delivered.all() {
+    counted += closed.contents.accepted
+    expect counted == sent_at.count(moment => moment < closed.end)
+  }
+
+  expect counted == gaps.size
 }
