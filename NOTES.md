@@ -24,7 +24,8 @@
 - Intervals are numbered from 0, and timed from the server's start by the steady clock. They aren't
   aligned to the minute. Setting the date changes only their `start` and `end` labels.
 - If the server is suspended or too busy to read for a whole interval, that number is skipped.
-- If printing falls behind, the server stops reading until it has caught up, and drops no interval.
+- If printing falls behind, the server stops reading until one more report is done, and then reads
+  for the rest of the interval that it's in. It drops no interval in which it read a line.
 - A datagram that the system drops before the server reads it is neither accepted nor rejected.
 - Lines end with LF or CR LF, which the last may leave off. Empty lines aren't counted.
 - Each type has its own names, so a counter and a gauge may share one.

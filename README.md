@@ -82,7 +82,7 @@ From a datagram's bytes to the open interval:
 From one interval to the next:
 
 - Every line counts in exactly one interval, so the intervals' `accepted` and `rejected` add up to
-  the tally's. No interval is opened twice.
+  the tally's. No interval is opened twice, and none that has a line is skipped.
 - A new interval has the last one's gauges, and no counters, timers or sets.
 - An interval stays within its quotas.
 
@@ -106,7 +106,7 @@ No overflow or bad index in this program's own code can stop it, short of a coun
 
 Besides what's named above: the options and starting up, waking when a quiet interval ends, an
 interval's dates, reading commands, printing the tally, ending a reply, the time limits on readers,
-and that a slow reader holds up nobody.
+that a slow reader holds up nobody, and that lines are still read while printing is behind.
 
 The tests compare reports and the whole server's replies with a slow model, race senders and readers
 on a simulated network, and make printing fall behind. Scripts fill every quota in the built

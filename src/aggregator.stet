@@ -5,7 +5,14 @@ part aggregator_terms
 import ./interval { Interval }
 import ./line { Line, Rejection }
 
-pub shared port Intake = Aggregator { open_until, span_of, advance, add_datagram, current_tally }
+pub shared port Intake = Aggregator {
+  open_until,
+  span_of,
+  advance,
+  skip_to,
+  add_datagram,
+  current_tally,
+}
 
 pub type Length = Duration where 1s <= it <= 1h, "must be from 1s to 1h"
 
@@ -63,6 +70,21 @@ pub fn Aggregator.advance(edit self, now: Duration) -> Interval? {
   next = @open.successor(number)
   @closed = proof_only(@closed + [(@open.accepted, @open.rejected)])
   replace(edit @open, next)
+}
+
+// Moves on to the interval that `now` falls in without closing the open one, for a caller that
+// hasn't been reading since that was opened.
+pub fn Aggregator.skip_to(edit self, now: Duration) {
+  // An interval that has a line is never skipped, and skipping changes no gauge and no count.
+  spec is_unused = old @open.accepted == 0 and old @open.rejected == 0
+  claim @open.number
+    == if is_unused { max(old @open.number, now / @length) } else { old @open.number }
+  claim @open.has_metrics_of(old @open) and @open.quotas == old @open.quotas
+  claim identical(@tally, old @tally) and @closed == old @closed and @length == old @length
+
+  if @open.accepted == 0 and @open.rejected == 0 {
+    @open.renumber(max(@open.number, now / @length))
+  }
 }
 
 fn Aggregator.add_line(edit self, bytes: [u8]) {

@@ -23,6 +23,18 @@ test "a long pause loses no line, and doesn't shift the boundaries" {
   expect state.advance(24h + 10s) is some(next) and next.number == 8640 and next.accepted == 0
 }
 
+test "skipping keeps the gauges, and never passes over a line" {
+  var state = Aggregator.new(10s)
+  state.add_datagram("depth:7|g")
+  expect state.advance(10s) is some(first) and first.number == 0
+  state.skip_to(35s)
+  state.add_datagram(each("hits:1|c", "bad"))
+  state.skip_to(55s)
+  next = state.advance(55s) else panic("its time is up")
+  expect next.number == 3 and next.accepted + next.rejected == 1
+  expect next.gauges == Map.of_pairs([("depth", 7 * one)])
+}
+
 type Kind = c | g | ms | s
 
 test "damage to one line doesn't touch its neighbors" (kind: Kind, value: [u8], rate: [u8]) {

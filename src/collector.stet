@@ -48,6 +48,18 @@ fn receive(
       and now == time - start
   }
 
+  // After a wait for the queue, it's brought up to date again.
+  claim before Intake.add_datagram(_) {
+    after queue.put returned _ { Intake.skip_to called }
+  }
+
+  claim before Intake.skip_to(now) {
+    after queue.put returned _ { Clock.monotonic called }
+      and last Clock.monotonic returned time
+      and Clock.monotonic.calls[0].result is some(start)
+      and now == time - start
+  }
+
   // Each interval that closes is put in the queue once, by the call that waits for room.
   claim before queue.put<Closed>(_, closed) {
     last Intake.advance returned some(ended) and identical(closed.contents, ended)
@@ -79,6 +91,10 @@ fn receive(
       start_date = corrected(start_date, Clock.now() - (Clock.monotonic() - started))
       closed = Closed { contents, start: start_date + start, end: start_date + end }
       _ = queue.put(unpublished, closed)  // This only gives up at a shutdown.
+
+      // The wait may have outlasted the new interval. Closing that too would report it as quiet,
+      // and mean another wait with nothing read.
+      Intake.skip_to(Clock.monotonic() - started)
     }
 
     Intake.add_datagram(datagram)

@@ -24,11 +24,9 @@ fn fire_every_half_second(count: Int) {
   }
 }
 
-// Nothing is read while printing is behind, so it catches up after a minute.
 test "no interval is lost, repeated or overtaken when printing falls behind" {
   socket = net.listen_udp("127.0.0.1", 8125)
   printing_time = each(0s, 1500ms, 5s, 20s)
-  catches_up = Clock.monotonic() + 1m
   simulate(
     only: [],
     () => tasks.cancel_when(
@@ -37,7 +35,7 @@ test "no interval is lost, repeated or overtaken when printing falls behind" {
         _ = tasks.sleep(2m)
       },
       () => collect(socket, closed => {
-        if Clock.monotonic() < catches_up { _ = tasks.sleep(printing_time) }
+        _ = tasks.sleep(printing_time)
         Delivered.note(closed)
       }),
     ),

@@ -37,6 +37,8 @@ pub fn Interval.successor(self, number: Int) -> Interval {
   Interval { quotas: @quotas, number, gauges: @gauges }
 }
 
+pub fn Interval.renumber(edit self, number: Int) { @number = number }
+
 fn Quotas.admits<T>(self, name: Str, metrics: Map<Text, T>) -> Bool {
   metrics.size < @names or metrics.has(name)
 }

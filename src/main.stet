@@ -27,6 +27,9 @@ claim never uses Udp except [Udp.listen, Udp.receive]
 // An interval that was closed anywhere else would never be published.
 claim never uses Aggregator.advance except [collector.receive]
 
+// Only the collector knows which intervals it didn't read in.
+claim never uses Aggregator.skip_to except [collector.receive]
+
 // The exit code is 2 for a bad option, and 1 for any other failure.
 fn main() {
   Options { udp, tcp, interval, keep } = cli.read<Options>("statsd")
