@@ -109,6 +109,14 @@ test "sixty intervals are kept by default" {
   })
 }
 
+test "a reader may ask for everything with its language's largest number" {
+  with_server(() => {
+    wait(25s)
+    expect undated(ask("recent 9223372036854775807"))
+      == ["interval 0 accepted=0 rejected=0", "interval 1 accepted=0 rejected=0", "end"]
+  })
+}
+
 test "an option that's out of range is refused" {
   scenarios.run(main, autostart: false, () => {
     option = each("--interval 0s", "--interval 2h", "--keep 0")
