@@ -112,7 +112,7 @@ test "sixty intervals are kept by default" {
 test "a reader may ask for everything with its language's largest number" {
   with_server(() => {
     wait(25s)
-    expect undated(ask("recent 9223372036854775807"))
+    expect undated(ask("recent {each("9223372036854775807", "18446744073709551615")}"))
       == ["interval 0 accepted=0 rejected=0", "interval 1 accepted=0 rejected=0", "end"]
   })
 }

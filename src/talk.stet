@@ -21,7 +21,7 @@ type Command = recent(count: Size) | rejected
 fn parse_command(bytes: [u8]) -> Command? {
   match (try bytes.utf8()).words().list() {
     ["recent"] => :recent(1)
-    ["recent", count] => :recent(try Size.of(try count.parse_digits(10)))
+    ["recent", count] => :recent(try count.bytes.parse_size_clamped())
     ["rejected"] => :rejected
     else => none
   }
