@@ -89,9 +89,9 @@ From one interval to the next:
 From a closed interval to a reader:
 
 - Each closed interval is offered once to the printer's queue, by the call that waits for room. Each
-  one that comes out of the queue is printed and added to the history once, unless printing is
-  interrupted. That the queue passes them all on, in order, is only tested. So is that nothing but a
-  shutdown interrupts the wait, and no check covers that for printing.
+  one that comes out of the queue is printed and added to the history once, unless `print` gives up.
+  The collector puts no time limit on either step. That the queue passes them all on, in order, and
+  that `print` gives up only at a shutdown, is only tested.
 - A timer's minimum, maximum and percentiles are timings that it got, at the right ranks, and its
   mean is right to the nearest millionth. A printed number reads back as the same value. Putting
   each figure in its place in a report is only tested.

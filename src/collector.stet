@@ -17,6 +17,14 @@ fn corrected(date: Moment, measured: Moment) -> Moment {
   if (measured - date).abs() < 1s { date } else { measured }
 }
 
+// Adds nothing to `datagram` if none comes in time.
+fn read_datagram(socket: net.Socket, edit datagram: List<u8>, time_left: Duration) {
+  match tasks.limit_waits(time_left, () => Udp.receive(socket, edit datagram, max_datagram_size)) {
+    :ok(_, _) | :timed_out | :canceled | :refused => {}
+    :closed | :malformed => panic("the UDP socket failed")
+  }
+}
+
 // One task both reads lines and closes intervals, so a late timer can't put a line in the wrong
 // one.
 fn receive(
@@ -77,13 +85,7 @@ fn receive(
   while tasks.yield_now() {
     datagram.clear()
     time_left = Intake.open_until() - (Clock.monotonic() - started)
-    match tasks.limit_waits(
-      time_left,
-      () => Udp.receive(socket, edit datagram, max_datagram_size),
-    ) {
-      :ok(_, _) | :timed_out | :canceled | :refused => {}
-      :closed | :malformed => panic("the UDP socket failed")
-    }
+    read_datagram(socket, edit datagram, time_left)
 
     now = Clock.monotonic() - started
     if Intake.advance(now) is some(contents) {
@@ -102,7 +104,7 @@ fn receive(
 }
 
 // Sorting and printing a large interval is slow, so another thread does it while lines keep coming.
-// Returns none at a shutdown. It mustn't be given a time limit, which would lose the interval too.
+// Returns none at a shutdown.
 fn print(closed: Closed) -> Frozen<Text>? {
   claim if result is some(text) { text.value == report.render(closed) }
 
@@ -138,6 +140,18 @@ pub fn run(socket: net.Socket) {
   }
 
   claim before queue.pop<Closed>(_) { publish.calls.size == queue.pop.calls.size }
+
+  // Only the wait for a datagram has a time limit. On any other, it would lose a slow interval.
+  claim never uses tasks except [
+    read_datagram,
+    tasks.yield_now,
+    tasks.all,
+    cores.compute,
+    queue.Queue.new,
+    queue.Queue.with_handle,
+    queue.put,
+    queue.pop,
+  ]
 
   collect(socket, publish)
 }
