@@ -77,7 +77,7 @@ From a datagram's bytes to the open interval:
   the nearest millionth, and exact when the rate is exactly one in n, as 0.1 is.
 - A rejected line changes no metric, and is tallied once, under a reason that's true of it.
 - Each datagram that's read is added once, to the interval that the steady clock then falls in.
-- The server sends nothing over UDP.
+- Lines come in no other way, and the server sends nothing over UDP.
 
 From one interval to the next:
 

@@ -24,6 +24,12 @@ data Options is cli.Cli {
 // An application is sent nothing, so it has nothing to wait for.
 claim never uses Udp except [Udp.listen, Udp.receive]
 
+// The collector's claims see every datagram that's read, every line that's counted and every report
+// that's kept.
+claim never uses Udp.receive except [collector.receive]
+claim never uses Aggregator.add_datagram except [collector.receive]
+claim never uses History.add except [collector.publish]
+
 // An interval that was closed anywhere else would never be published.
 claim never uses Aggregator.advance except [collector.receive]
 
