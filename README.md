@@ -106,11 +106,12 @@ No overflow or bad index in this program's own code can stop it, short of a coun
 
 Besides what's named above: the options and starting up, waking when a quiet interval ends, an
 interval's dates, reading commands, printing the tally, ending a reply, the time limits on readers,
-that a slow reader holds up nobody, and that lines are still read while printing is behind.
+that neither a slow reader nor printing holds up the rest, and that lines are still read while
+printing is behind.
 
 The tests compare reports and the whole server's replies with a slow model, race senders and readers
 on a simulated network, and make printing fall behind. Scripts fill every quota in the built
 program, flood it and suspend it. slow/trickling_reader.py takes over a minute, so it's run by hand.
 
-Nothing checks the speed and memory figures above, which were measured once, or that printing stays
-off the thread that reads lines, or the reply `error too many readers` from a server that's full.
+Nothing checks the speed and memory figures above, which were measured once, or the reply
+`error too many readers` from a server that's full.

@@ -104,7 +104,7 @@ fn receive(
 }
 
 // Sorting and printing a large interval is slow, so another thread does it while lines keep coming.
-// Returns none at a shutdown.
+// On a single core it takes turns with them. Returns none at a shutdown.
 fn print(closed: Closed) -> Frozen<Text>? {
   claim if result is some(text) { text.value == report.render(closed) }
 

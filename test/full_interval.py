@@ -74,9 +74,29 @@ def lines_seen(reader):
     return sum(int(field.split("=")[1]) for field in heading.split()[1:])
 
 
-def check_report(reader):
-    while not (report := list(reader.ask("recent"))):
-        sleep(0.2)
+def cpu_ticks(task):
+    with open(f"/proc/{task}/stat") as stat:
+        fields = stat.read().rpartition(")")[2].split()
+    return int(fields[11]) + int(fields[12])
+
+
+def wait_for_report(reader, pid):
+    """Also checks that printing never holds the main thread, which reads lines and commands, for
+    long. A delay is measured in that thread's CPU time, which a busy machine doesn't stretch."""
+    main_thread = f"{pid}/task/{pid}"
+    ticks_at_start, longest_delay, heading = cpu_ticks(pid), 0, None
+    while heading is None:
+        sleep(0.01)
+        asked = cpu_ticks(main_thread)
+        reply = reader.ask("recent")
+        heading = next(reply, None)
+        longest_delay = max(longest_delay, cpu_ticks(main_thread) - asked)
+    total = cpu_ticks(pid) - ticks_at_start
+    assert longest_delay < total / 3, (longest_delay, total)
+    return [heading, *reply]
+
+
+def check_report(report):
     heading, *metrics = report
     assert heading.endswith(f" accepted={2 * NAMES + MEMBERS + TIMINGS} rejected=4"), heading
     assert metrics == (
@@ -108,7 +128,7 @@ def main():
             "rejected too_many_timings 1",
             "rejected too_many_members 1",
         ]
-        check_report(reader)
+        check_report(wait_for_report(reader, server.pid))
 
         with ThreadPoolExecutor(10) as pool:
             sizes = pool.map(lambda _: sum(1 for _ in Reader().ask("recent")), range(10))
