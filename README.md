@@ -111,7 +111,7 @@ printing is behind.
 
 The tests compare reports and the whole server's replies with a slow model, race senders and readers
 on a simulated network, and make printing fall behind. Scripts fill every quota in the built
-program, flood it and suspend it. slow/trickling_reader.py takes over a minute, so it's run by hand.
+program, flood it, suspend it and take every reader's place. slow/trickling_reader.py takes over a
+minute, so it's run by hand.
 
-Nothing checks the speed and memory figures above, which were measured once, or the reply
-`error too many readers` from a server that's full.
+Nothing checks the speed and memory figures above, which were measured once.
