@@ -49,6 +49,9 @@ pub fn History.add(edit self, take report: Frozen<Text>) {
 pub fn History.recent(self, count: Size) -> List<Frozen<Text>> {
   claim result == @kept().last_items(count)
 
+  // A slow reader holds the answer for a long time, and there may be thousands of them.
+  claim never allocates
+
   var latest = List<Frozen<Text>>()
   for at in max(@reports.size - count, 0)..@reports.size { latest.push(@reports[at]) }
   latest
