@@ -1,13 +1,22 @@
 // The reports of the latest intervals. Each is written once, and shared by all of its readers.
+import cost
 
 pub shared port Archive = History { add, recent }
 
 pub type Keep = Int where 1 <= it <= 100_000
 
+type Reports = Deque<Frozen<Text>>
+
+// The reports from `first` on, as the history had them at one moment.
+pub type Selection { pub readonly reports: Frozen<Reports>, pub readonly first: Size }
+  claim @first <= @reports.size
+
+pub spec fn Selection.chosen(self) -> [Frozen<Text>] { @reports.map(report => report)[@first..] }
+
 pub type History {
   keep: Keep,
   max_bytes: Size = 256 << 20,
-  reports: Deque<Frozen<Text>> = Deque(),
+  reports: Frozen<Reports> = Frozen.of(Deque()),
   bytes: Int = 0,
 }
   claim @bytes == @reports.map(report => report.size).sum()
@@ -36,23 +45,24 @@ pub fn History.add(edit self, take report: Frozen<Text>) {
   claim @kept().size == offered.size or not @can_hold(offered.last_items(@kept().size + 1))
   claim @keep == old @keep and @max_bytes == old @max_bytes
 
-  while @reports.size >= @keep or @bytes + report.size > @max_bytes {
-    oldest = @reports.pop_front() else break
-    @bytes -= oldest.size
-  }
+  // This copies the list, but no text, if a reader still has it.
+  @reports.edit_value(reports => {
+    while reports.size >= @keep or @bytes + report.size > @max_bytes {
+      oldest = reports.pop_front() else break
+      @bytes -= oldest.size
+    }
 
-  @bytes += report.size
-  @reports.push_back(report)
+    @bytes += report.size
+    reports.push_back(report)
+  })
 }
 
 // Returns up to `count` of the latest reports, oldest first.
-pub fn History.recent(self, count: Size) -> List<Frozen<Text>> {
-  claim result == @kept().last_items(count)
+pub fn History.recent(self, count: Size) -> Selection {
+  claim result.chosen() == @kept().last_items(count)
 
   // A slow reader holds the answer for a long time, and there may be thousands of them.
-  claim never allocates
+  claim cost.memory() <= 1024
 
-  var latest = List<Frozen<Text>>()
-  for at in max(@reports.size - count, 0)..@reports.size { latest.push(@reports[at]) }
-  latest
+  Selection { reports: @reports, first: max(@reports.size - count, 0) }
 }

@@ -3,7 +3,7 @@ import net
 import tasks
 import server/listener
 import ./aggregator { Intake, Tally }
-import ./history { Archive }
+import ./history { Archive, Selection }
 import ./line { Rejection }
 
 const max_command_size = 256
@@ -36,7 +36,9 @@ fn tally_text(tally: Tally) -> Text {
   text
 }
 
-fn send_reports(edit connection: listener.Connection, reports: [Frozen<Text>]) {
+fn send_reports(edit connection: listener.Connection, selection: Selection) {
+  spec reports = selection.chosen()
+
   // Each report is sent once, in order. If one is left out this fails, so no `end` follows.
   claim before listener.Connection.send(_, bytes) {
     reports.get(listener.Connection.send.calls.size) is some(report) and bytes == report.bytes
@@ -47,7 +49,9 @@ fn send_reports(edit connection: listener.Connection, reports: [Frozen<Text>]) {
   }
 
   tasks.limit_waits(reply_timeout, () => {
-    for report in reports { connection.send(report.value) }
+    for at in selection.first..selection.reports.size {
+      connection.send(selection.reports[at].value)
+    }
   })
 }
 
@@ -57,8 +61,8 @@ pub fn handle_connection(edit connection: listener.Connection) {
     last parse_command returned some(:recent(asked)) and count == asked
   }
 
-  claim before send_reports(_, reports) {
-    last Archive.recent returned latest and reports == latest
+  claim before send_reports(_, selection) {
+    last Archive.recent returned latest and selection == latest
   }
 
   claim if succeeds { send_reports never failed }

@@ -8,9 +8,7 @@ with scenarios
 const report_count = 100_000
 
 // The listener ends a connection that uses more memory than it was told to expect.
-fn serve_long_history() -> u8 {
-  var kept = History.new(report_count)
-  for number in 0..report_count { kept.add(Frozen.of("{number}\n")) }
+fn serve(take kept: History) -> u8 {
   limits = tasks.Limits { ..options.limits, memory: options.memory_per_connection }
   with Intake = Aggregator.new(1s), Archive = take kept {
     _ = listener.serve(
@@ -27,9 +25,16 @@ fn serve_long_history() -> u8 {
 }
 
 test "a reader of a long history needs no more memory than any other" {
-  scenarios.run(serve_long_history, () => {
-    count = each(1, 60, report_count)
-    expected = List.filled_by(count, i => "{report_count - count + i}\n").join("") + "end\n"
-    expect write_bytes("reader", "recent {count}\n", 1m).bytes() == expected
-  })
+  // This is outside the scene, where each `add` would copy the list.
+  var kept = History.new(report_count)
+  for number in 0..report_count { kept.add(Frozen.of("{number}\n")) }
+
+  scenarios.run(
+    () => serve(kept),
+    () => {
+      count = each(1, 60, report_count)
+      expected = List.filled_by(count, i => "{report_count - count + i}\n").join("") + "end\n"
+      expect write_bytes("reader", "recent {count}\n", 1m).bytes() == expected
+    },
+  )
 }
