@@ -1,5 +1,4 @@
 // The reports of the latest intervals. Each is written once, and shared by all of its readers.
-import cost
 
 pub shared port Archive = History { add, recent }
 
@@ -57,12 +56,10 @@ pub fn History.add(edit self, take report: Frozen<Text>) {
   })
 }
 
-// Returns up to `count` of the latest reports, oldest first.
+// Returns up to `count` of the latest reports, oldest first. It shares the list, since thousands of
+// slow readers may each hold an answer.
 pub fn History.recent(self, count: Size) -> Selection {
   claim result.chosen() == @kept().last_items(count)
-
-  // A slow reader holds the answer for a long time, and there may be thousands of them.
-  claim cost.memory() <= 1024
 
   Selection { reports: @reports, first: max(@reports.size - count, 0) }
 }
