@@ -45,7 +45,7 @@ tallied under one of these reasons, and the rest of its datagram still counts.
 | `bad_name` | Has a name that isn't 1 to 200 visible ASCII characters, or contains `\|` |
 | `bad_type` | Has another type |
 | `bad_value` | Has no number within ±10^20, timing from 0 to 10^12, or member of 1 to 200 bytes |
-| `bad_rate` | Has a rate that isn't over 0 and at most 1 |
+| `bad_rate` | Has a rate that has a sign, or isn't over 0 and at most 1 |
 | `overflow` | Would take its scaled value, a total or a level beyond ±10^20 |
 | `too_many_names` | Would be the interval's 50,001st name of its type |
 | `too_many_timings` | Would be the interval's 5,000,001st timing |
@@ -53,7 +53,7 @@ tallied under one of these reasons, and the rest of its datagram still counts.
 
 ## Reading
 
-A command is one line, and each reply ends with the line `end`. Anything else gets
+A command is one line, and each reply ends with the line `end`. Any other line gets
 `error bad command`, and the connection is closed.
 
 - `recent N` gives up to N of the latest finished intervals, oldest first. `recent` gives one. A
@@ -64,6 +64,8 @@ A command is one line, and each reply ends with the line `end`. Anything else ge
 On a four-core machine it took 200,000 one-line datagrams a second, and a million lines a second in
 batches of 40, and lost none. Filling every quota of one interval took 400 MB, and the history can
 add 256 MiB. The server has no lower ceiling of its own, so leave it room for a few such intervals.
+Readers that stall can also hold on to a minute's reports beyond the history. With `--interval 1s`
+and every name in use, 65 of them took the server to 3.4 GB.
 
 ## What's proved
 
@@ -73,8 +75,8 @@ From a datagram's bytes to the open interval:
   their exact values, rounded once. The limit of 10^12 on a timing is only tested.
 - A datagram's lines take effect in order. A good one is accepted whatever is beside it, unless it
   would pass a quota or overflow.
-- An accepted line changes its own metric as the first table says, and no other. Scaling is right to
-  the nearest millionth, and exact when the rate is exactly one in n, as 0.1 is.
+- An accepted line changes its own metric as the first table says, and no other. Its rounded value
+  is scaled to the nearest millionth, and exactly when the rate is exactly one in n, as 0.1 is.
 - A rejected line changes no metric, and is tallied once, under a reason that's true of it.
 - Each datagram that's read is added once, to the interval that the steady clock then falls in.
 - Lines come in no other way, and the server sends nothing over UDP.
@@ -106,8 +108,8 @@ No overflow or bad index in this program's own code can stop it, short of a coun
 
 Besides what's named above: the options and starting up, waking when a quiet interval ends, an
 interval's dates, reading commands, printing the tally, ending a reply, the time limits on readers,
-that neither a slow reader nor printing holds up the rest, and that lines are still read while
-printing is behind.
+that neither a slow reader nor printing holds up the rest, that a long history costs a reader no
+more memory, and that lines are still read while printing is behind.
 
 The tests compare reports and the whole server's replies with a slow model, race senders and readers
 on a simulated network, and make printing fall behind. Scripts fill every quota in the built
