@@ -30,6 +30,10 @@ fn undated(reply: Str) -> List<Text> {
   reply.lines().map(text => text.words().filter(word => not word.contains("=2027-")).join(" "))
 }
 
+fn wait_until_after(since: scenarios.Checkpoint, time: Duration) {
+  wait(time - Duration.from_ms(checkpoint().at - since.at))
+}
+
 // Reads a field such as `start=` from the latest interval's heading.
 fn latest_date(field: Str) -> Moment {
   reply = ask("recent")
@@ -197,6 +201,53 @@ test "a reader that stops reading holds up nobody, and is cut off after a minute
     rest = write_bytes("stalled", "", 1s)
     expect rest.is_closed()
     expect not concat([stalled.bytes(), rest.bytes()]).ends_with("end\n")
+  })
+}
+
+// Takes every gauge's place, so that each report is about 10.45 MB.
+fn fire_large_gauges() {
+  for batch in 0..200 {
+    fire(List.filled_by(250, i => "{(batch * 250 + i).zero_pad(200)}:1|g").join("\n"))
+  }
+}
+
+// Asks for the latest report, and returns the little that the reader takes before it stalls.
+fn stall(reader: Str) -> List<u8> { write_bytes(reader, "recent\n", 0s).bytes() }
+
+type Outcome = whole | cut_off
+
+fn read_on(reader: Str, begun: [u8]) -> Outcome {
+  rest = write_bytes(reader, "", 500ms)
+  reply = concat([begun, rest.bytes()]).utf8_lossy()
+  gauges = reply.lines().count(text => text.starts_with("gauge "))
+  has_end = reply.lines().has("end")
+  expect gauges > 0 and has_end == (gauges == 50_000) and rest.is_closed() == not has_end
+  if has_end { :whole } else { :cut_off }
+}
+
+test "a stalled reply is cut off by the report that passes 256 MiB, and no sooner" {
+  set_time_limit(120s)
+  with_server("--interval 1s", () => {
+    since = checkpoint()
+    fire_large_gauges()
+    wait_until_after(since, 6200ms)
+    cases: List<(Int, Outcome)> = [(20, :whole), (25, :whole), (26, :cut_off), (30, :cut_off)]
+    begun = cases.map(((reports, _)) => stall("reader-{reports}"))
+    for at, (reports, outcome) in cases {
+      wait_until_after(since, 6200ms + 1s * reports)
+      expect read_on("reader-{reports}", begun[at]) == outcome
+    }
+  })
+}
+
+test "a reader may stall for most of a minute if few reports go by" {
+  set_time_limit(120s)
+  with_server("--interval 10s", () => {
+    fire_large_gauges()
+    wait(10s)
+    begun = stall("stalled")
+    wait(50s)
+    expect read_on("stalled", begun) == :whole
   })
 }
 
