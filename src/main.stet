@@ -36,6 +36,9 @@ claim never uses Aggregator.advance except [collector.receive]
 // Only the collector knows which intervals it didn't read in.
 claim never uses Aggregator.skip_to except [collector.receive]
 
+// Only a reply may keep reports that the history has dropped, since nothing else is cut off.
+claim never uses History.recent except [talk.handle_connection]
+
 // The exit code is 2 for a bad option, and 1 for any other failure.
 fn main() {
   Options { udp, tcp, interval, keep } = cli.read<Options>("statsd")

@@ -1,14 +1,23 @@
-// Serves a history that a real server would take a day to build up.
-import server/scenarios { write_bytes }
+// Serves histories that would take a real server too long to build up.
+import server/scenarios { checkpoint, wait, write_bytes }
 import ./aggregator { Aggregator }
-import ./history { History }
+import ./history { History, Keep }
 
 with scenarios
 
 const report_count = 100_000
 
+type Batch = List<Frozen<Text>>
+
+fn finish_one_each_second(batches: [Batch]) {
+  for batch in batches {
+    _ = tasks.sleep(1s)
+    for report in batch { Archive.add(report) }
+  }
+}
+
 // The listener ends a connection that uses more memory than it was told to expect.
-fn serve(take kept: History) -> u8 {
+fn serve(take kept: History, later: [Batch] = []) -> u8 {
   limits = tasks.Limits { ..options.limits, memory: options.memory_per_connection }
   with Intake = Aggregator.new(1s), Archive = take kept {
     _ = listener.serve(
@@ -18,6 +27,7 @@ fn serve(take kept: History) -> u8 {
       port => Console.line("listening on 127.0.0.1:{port}"),
       connection => handle_connection(edit connection),
       send_goodbye,
+      background: () => finish_one_each_second(later),
     )
   }
 
@@ -37,4 +47,74 @@ test "a reader of a long history needs no more memory than any other" {
       expect write_bytes("reader", "recent {count}\n", 1m).bytes() == expected
     },
   )
+}
+
+// That's several times what a connection can hold unread.
+const report_size = 256 << 10
+
+// Some reports are finished, and a new reader asks for the last of them and stalls. Then one of the
+// stalled readers may read on.
+data Round { share: Share, has_extra_byte: Bool = false, is_pipelined: Bool, resumed: u8? = none }
+
+// How much of 256 MiB the reports come to.
+table Share | reports: Size {
+  half      | 512
+  all_of_it | 1024
+  quarter   | 256
+  little    | 1
+}
+
+type Rounds = List<Round> where it.size <= 8
+
+data Stalled { name: Text, expected: Text, begun: List<u8>, bytes_since: Int = 0 }
+
+fn stall(name: Str, report: Str, is_pipelined: Bool) -> Stalled {
+  commands = if is_pipelined { "recent\nrecent 0\n" } else { "recent\n" }
+  expected = report + "end\n".repeat(commands.lines().size)
+  Stalled { name, expected, begun: write_bytes(name, commands, 0s).bytes() }
+}
+
+fn Stalled.read_on(self) {
+  rest = write_bytes(@name, "", 10ms)
+  reply = concat([@begun, rest.bytes()])
+  is_whole = reply == @expected.bytes
+  is_cut_off = reply.size < report_size and @expected.bytes.starts_with(reply)
+  is_too_late = @bytes_since > 256 << 20
+  expect (is_whole, is_cut_off, rest.is_closed()) == (not is_too_late, is_too_late, is_too_late)
+}
+
+fn numbered_report(number: Int) -> Text { "{number}".repeat(report_size - 1) + "\n" }
+
+fn Round.batch(self, number: Int) -> Batch {
+  extra = Batch.filled(Int(@has_extra_byte), Frozen.of("\n"))
+  extra + Batch.filled(@share.reports, Frozen.of(numbered_report(number)))
+}
+
+fn check_rounds(rounds: [Round], keep: Keep) {
+  batches = List.filled_by(rounds.size, number => rounds[number].batch(number))
+  scenarios.run(
+    () => serve(History.new(keep), batches),
+    () => {
+      started = checkpoint().at
+      var stalled = List<Stalled>()
+      for number, round in rounds {
+        wait(1s * number + 1300ms - Duration.from_ms(checkpoint().at - started))
+        for edit reader in stalled { reader.bytes_since += batches[number].sum(each => each.size) }
+        stalled.push(stall("reader-{number}", numbered_report(number), round.is_pipelined))
+        if round.resumed is some(pick) { stalled.remove(Int(pick) % stalled.size).read_on() }
+      }
+
+      for reader in stalled { reader.read_on() }
+    },
+  )
+}
+
+test "a reply is whole unless over 256 MiB is finished meanwhile" (rounds: Rounds, keep: Keep) {
+  check_rounds(rounds, keep)
+}
+
+test "a reply outlasts exactly 256 MiB, and not a byte more" {
+  first = Round { share: :little, is_pipelined: each(false, true) }
+  second = Round { ..first, share: :all_of_it, has_extra_byte: each(false, true) }
+  check_rounds([first, second], each(1, 60))
 }
