@@ -30,6 +30,7 @@
    lines.
 7. Nothing that anyone sends makes the server grow without limit, or stops it if it has the memory
    that README.md asks for.
+8. A reply that ends with `end` is whole.
 
 ## Other rules that a user would notice
 - Intervals are numbered from 0, and timed from the server's start by the steady clock. They aren't
@@ -55,4 +56,6 @@
 - A command needs its line ending. One without it, or an HTTP request, gets no reply.
 - A reader that finds every place taken gets `error too many readers`.
 - A reader is disconnected after a minute of silence, or if one reply takes over a minute to send.
-  A reply that was cut off has no `end`.
+- A reply is also cut off as soon as the reports that have been finished since it began total more
+  than 256 MiB, whether or not its reader is reading. Either way the connection is reset, and there's
+  no `end`.

@@ -61,11 +61,14 @@ A command is one line, and each reply ends with the line `end`. Any other line g
 - `rejected` gives the tally since the server started: `lines accepted=4 rejected=1`, and then a
   line for each reason, such as `rejected malformed 1`.
 
+A reply is cut off if it takes over a minute, or as soon as the reports that have been finished since
+it began total more than 256 MiB. The connection is then closed with no `end`, so use a reply only
+once you have its `end`.
+
 On a four-core machine it took 200,000 one-line datagrams a second, and a million lines a second in
 batches of 40, and lost none. Filling every quota of one interval took 400 MB, and the history can
 add 256 MiB. The server has no lower ceiling of its own, so leave it room for a few such intervals.
-Readers that stall can also hold on to a minute's reports beyond the history. With `--interval 1s`
-and every name in use, 65 of them took the server to 3.4 GB.
+Readers that stall can hold on to another 256 MiB.
 
 ## What's proved
 

@@ -146,6 +146,7 @@ pub fn run(socket: net.Socket) {
     read_datagram,
     tasks.yield_now,
     tasks.all,
+    tasks.Notify.wake_all,
     cores.compute,
     queue.Queue.new,
     queue.Queue.with_handle,

@@ -211,17 +211,19 @@ fn fire_large_gauges() {
   }
 }
 
-// Asks for the latest report, and returns the little that the reader takes before it stalls.
-fn stall(reader: Str) -> List<u8> { write_bytes(reader, "recent\n", 0s).bytes() }
+fn stall(reader: Str) {
+  expect write_bytes(reader, "recent\n", 0s).bytes().is_empty()
+}
 
 type Outcome = whole | cut_off
 
-fn read_on(reader: Str, begun: [u8]) -> Outcome {
-  rest = write_bytes(reader, "", 500ms)
-  reply = concat([begun, rest.bytes()]).utf8_lossy()
-  gauges = reply.lines().count(text => text.starts_with("gauge "))
-  has_end = reply.lines().has("end")
-  expect gauges > 0 and has_end == (gauges == 50_000) and rest.is_closed() == not has_end
+// A simulated reset discards what's unread, so only test/stalled_readers.py sees a part of a reply.
+fn read_on(reader: Str) -> Outcome {
+  reply = write_bytes(reader, "", 500ms)
+  text = reply.bytes().utf8_lossy()
+  gauges = text.lines().count(each => each.starts_with("gauge "))
+  has_end = text.lines().has("end")
+  expect has_end == (gauges == 50_000) and reply.is_closed() == not has_end
   if has_end { :whole } else { :cut_off }
 }
 
@@ -232,10 +234,10 @@ test "a stalled reply is cut off by the report that passes 256 MiB, and no soone
     fire_large_gauges()
     wait_until_after(since, 6200ms)
     cases: List<(Int, Outcome)> = [(20, :whole), (25, :whole), (26, :cut_off), (30, :cut_off)]
-    begun = cases.map(((reports, _)) => stall("reader-{reports}"))
-    for at, (reports, outcome) in cases {
+    for (reports, _) in cases { stall("reader-{reports}") }
+    for (reports, outcome) in cases {
       wait_until_after(since, 6200ms + 1s * reports)
-      expect read_on("reader-{reports}", begun[at]) == outcome
+      expect read_on("reader-{reports}") == outcome
     }
   })
 }
@@ -245,9 +247,9 @@ test "a reader may stall for most of a minute if few reports go by" {
   with_server("--interval 10s", () => {
     fire_large_gauges()
     wait(10s)
-    begun = stall("stalled")
+    stall("stalled")
     wait(50s)
-    expect read_on("stalled", begun) == :whole
+    expect read_on("stalled") == :whole
   })
 }
 

@@ -48,11 +48,17 @@ fn send_reports(edit connection: listener.Connection, selection: Selection) {
     listener.Connection.send.calls.size == reports.size and listener.Connection.send never failed
   }
 
-  tasks.limit_waits(reply_timeout, () => {
-    for at in selection.first..selection.reports.size {
-      connection.send(selection.reports[at].value)
-    }
-  })
+  tasks.limit_waits(
+    reply_timeout,
+    () => tasks.cancel_when(
+      () => {
+        for at in selection.first..selection.reports.size {
+          connection.send(selection.reports[at].value)
+        }
+      },
+      () => selection.wait_until_outrun(),
+    ),
+  )
 }
 
 pub fn handle_connection(edit connection: listener.Connection) {

@@ -66,17 +66,18 @@ table Share | reports: Size {
 
 type Rounds = List<Round> where it.size <= 8
 
-data Stalled { name: Text, expected: Text, begun: List<u8>, bytes_since: Int = 0 }
+data Stalled { name: Text, expected: Text, bytes_since: Int = 0 }
 
 fn stall(name: Str, report: Str, is_pipelined: Bool) -> Stalled {
   commands = if is_pipelined { "recent\nrecent 0\n" } else { "recent\n" }
   expected = report + "end\n".repeat(commands.lines().size)
-  Stalled { name, expected, begun: write_bytes(name, commands, 0s).bytes() }
+  expect write_bytes(name, commands, 0s).bytes().is_empty()
+  Stalled { name, expected }
 }
 
 fn Stalled.read_on(self) {
   rest = write_bytes(@name, "", 10ms)
-  reply = concat([@begun, rest.bytes()])
+  reply = rest.bytes()
   is_whole = reply == @expected.bytes
   is_cut_off = reply.size < report_size and @expected.bytes.starts_with(reply)
   is_too_late = @bytes_since > 256 << 20

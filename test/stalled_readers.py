@@ -5,6 +5,7 @@ import os
 import socket
 import subprocess
 import sys
+from contextlib import suppress
 from time import monotonic, sleep
 
 ADDRESS = ("127.0.0.1", int(os.environ["PORT"]))
@@ -20,13 +21,17 @@ def request(command):
     return reader
 
 
-def ask(command):
-    with request(command) as reader:
+def read_reply(reader):
+    with reader:
         stream, lines = reader.makefile("rb"), []
         while (line := stream.readline()) != b"end\n":
             assert line, "the reply was cut off"
             lines.append(line)
         return lines
+
+
+def ask(command):
+    return read_reply(request(command))
 
 
 def wait_until(condition, failure):
@@ -50,6 +55,14 @@ def peak_bytes(pid):
         return next(int(line.split()[1]) * 1024 for line in status if line.startswith("VmHWM"))
 
 
+def read_until_closed(reader):
+    received = b""
+    with suppress(ConnectionResetError):
+        while chunk := reader.recv(1 << 20):
+            received += chunk
+    return received
+
+
 def check_stalled_readers(pid):
     gauges = [b"gauge %0200d 1\n" % i for i in range(GAUGES)]
     wait_until(lambda: ask(b"recent")[1:] == gauges, "the gauges weren't reported")
@@ -61,6 +74,12 @@ def check_stalled_readers(pid):
         assert peak_bytes(pid) < MAX_BYTES, f"{peak_bytes(pid)} bytes after {second} seconds"
         sleep(max(0, started + second - monotonic()))
     print(f"the server's peak was {peak_bytes(pid) // 1_000_000} MB")
+
+    # The first reader has been cut off, and one that stalled for ten seconds hasn't.
+    report = b"".join(gauges)
+    part = read_until_closed(stalled[0]).partition(b"\n")[2]
+    assert 0 < len(part) < len(report) and report.startswith(part), len(part)
+    assert read_reply(stalled[-10])[1:] == gauges
 
 
 def main():
