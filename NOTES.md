@@ -1,35 +1,18 @@
 # Notes
 
-## Open questions
-- **Should intervals outlive the process?** The spec doesn't mention saving, so they don't. A restart
-  loses the history, the open interval, the gauges' levels and the tally.
-- **Should a gauge ever be forgotten?** The spec says that it keeps its level, so it's kept until the
-  server stops. Eight datagrams can therefore take all 50,000 names, and every new gauge is rejected
-  until a restart. The alternative is to forget a gauge that has been silent for long.
-- **Should the server fit itself to its memory?** The spec gives no size, so the quotas and the
-  history's 256 MiB are fixed, and under a 200 MB limit 50,000 long-named gauges stop it. Stalled
-  readers add more (README.md). The alternative is to shorten the history, reject lines and cut off
-  readers when memory is short.
-- **Should the quotas grow with `--interval`?** They don't, so with `1h` a steady 1,400 timings a
-  second fill theirs, and the percentiles leave out the rest of the hour.
-- **Should readers be limited?** They share a core with the lines, and one address may take every
-  place. 500 that fetched large reports without a pause made the system drop a sixth of 100,000
-  datagrams a second. The alternative is a cap on readers, or a core of their own.
-- **Who may send and read?** The spec has no accounts, so anyone who can reach a port may use it.
-
 ## Rules that must always hold
 1. Every accepted line counts in exactly one interval: the one that's open when the server reads it.
 2. A counter sampled at one in ten adds ten times its value, and likewise for other rates.
-3. A gauge keeps its level through a quiet interval, while counters, timers and sets start again
-   empty.
+3. A gauge keeps its level until it has been reported in N quiet intervals in a row, with
+   `--forget-after N`, and for good without it. Counters, timers and sets start again empty.
 4. A bad line costs only itself. It changes no metric, it's in the tally, and the good lines of its
    datagram still count.
 5. A timer's percentile is a timing that was really sent, at the right rank, and a set counts each
    member once.
 6. An application never waits. The server sends it nothing, and a slow reader doesn't hold up its
    lines.
-7. Nothing that anyone sends makes the server grow without limit, or stops it if it has the memory
-   that README.md asks for.
+7. Nothing that anyone sends, or leaves unread, stops the server or takes it past the memory that
+   README.md gives.
 8. A reply that ends with `end` is whole.
 
 ## Other rules that a user would notice
@@ -43,6 +26,11 @@
 - Each type has its own names, so a counter and a gauge may share one.
 - A gauge that's moved before it's set starts from 0. To set a negative level, send 0 and then the
   negative number.
+- An interval is quiet for a gauge if it accepted no line for it. Any accepted line starts the count
+  again, even `+0` or the same level. A rejected line doesn't, nor does one of another type.
+- A skipped interval isn't a quiet one. One in which the server read for only part of the time is.
+- A gauge is forgotten when its last quiet interval ends. Its place is free from the start of the
+  next, and a later line makes it anew. Finished reports and the tally don't change.
 - A rate on a gauge or a set has to be valid, and changes nothing.
 - A timer's percentiles and mean weigh every sample alike, whatever its rate.
 - A mean or a scaled value that's halfway between two millionths goes to the even one. A number

@@ -1,8 +1,7 @@
 # StatsD interval aggregator
 
 A StatsD server. Applications fire lines at it over UDP and never get a reply. It folds their
-counters, gauges, timers and sets into fixed intervals, which readers fetch over TCP. It keeps
-everything in memory, and anyone who can reach a port may use it.
+counters, gauges, timers and sets into fixed intervals, which readers fetch over TCP.
 
 ## Running it
 
@@ -64,6 +63,15 @@ A command is one line, and each reply ends with the line `end`. Any other line g
 A reply is cut off if it takes over a minute, or as soon as the reports that have been finished since
 it began total more than 256 MiB. The connection is then closed with no `end`, so use a reply only
 once you have its `end`.
+
+## Limits
+
+- Nothing is saved across a restart: not the history, the open interval, the gauges or the tally.
+- There are no accounts, so both ports belong on a trusted network.
+- The server doesn't fit itself to the machine's memory. With too little, it's killed.
+- Quotas don't grow with `--interval`. With `1h`, a steady 1,400 timings a second fill theirs.
+- Readers have no cap of their own, and one address may take every place. They share a core with the
+  lines, so hundreds of greedy ones can make the system drop datagrams.
 
 On a four-core machine it took 200,000 one-line datagrams a second, and a million lines a second in
 batches of 40, and lost none. Filling every quota of one interval took 400 MB, and the history can
