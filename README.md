@@ -24,6 +24,13 @@ That prints:
     set users 1
     end
 
+Gauges are kept for good, and once there are 50,000 every new one is rejected. So if their names come
+and go, as they do when they're named after pods, add `--forget-after N`, with N from 1 to 100000. A
+gauge is then forgotten once it has been reported in N quiet intervals in a row, meaning intervals
+that accepted no line for it. The option doesn't suit a gauge that's only moved now and then, since
+a move after it's forgotten starts from 0. Send such a gauge `+0` every interval, or leave the option
+off.
+
 ## Sending
 
 A datagram has any number of lines, each `NAME:VALUE|TYPE` or `NAME:VALUE|TYPE|@RATE`.
@@ -31,7 +38,7 @@ A datagram has any number of lines, each `NAME:VALUE|TYPE` or `NAME:VALUE|TYPE|@
 | Type | What a line does | In the next interval |
 |-|-|-|
 | `c` | Adds VALUE ÷ RATE to a counter | Gone |
-| `g` | Sets a gauge, or moves it if VALUE starts with `+` or `-` | Keeps its level |
+| `g` | Sets a gauge, or moves it if VALUE starts with `+` or `-` | Keeps its level, unless it's forgotten |
 | `ms` | Gives a timer a sample, and adds 1 ÷ RATE to its `count` | Gone |
 | `s` | Adds VALUE to a set | Gone |
 

@@ -2,7 +2,7 @@
 // when its time is up. Nothing here waits or reads a clock: a time is how long the server has run.
 part aggregator_terms
 
-import ./interval { Interval }
+import ./interval { Interval, QuietLimit }
 import ./line { Line, Rejection }
 
 pub shared port Intake = Aggregator {
@@ -21,6 +21,7 @@ pub data Tally { accepted: Int = 0, rejected: Int = 0, reasons: Map<Rejection, I
 
 pub type Aggregator {
   length: Length,
+  forget_after: QuietLimit? = none,
   open: Interval = Interval.new(),
   tally: Tally = Tally {},
 
@@ -33,14 +34,15 @@ pub type Aggregator {
   claim @tally.rejected == @tally.reasons.values().sum()
   claim @open.number >= 0
 
-pub fn Aggregator.new(length: Length) -> Aggregator {
+pub fn Aggregator.new(length: Length, forget_after: QuietLimit? = none) -> Aggregator {
   claim result.length == length
+    and result.forget_after == forget_after
     and identical(result.open, Interval.new())
     and result.tally == Tally {}
   claim result.open.quotas
     == interval.Quotas { names: 50_000, timings: 5_000_000, members: 500_000 }
 
-  Aggregator { length }
+  Aggregator { length, forget_after }
 }
 
 // Returns when the interval with this number starts and ends.
@@ -58,16 +60,16 @@ pub fn Aggregator.advance(edit self, now: Duration) -> Interval? {
   claim (result is none) == (@open.number == old @open.number)
   claim if now < forever { (result is none) == (now < (old self).open_until()) }
   claim if result is none { identical(self, old self) }
-  claim identical(@tally, old @tally) and @length == old @length
+  claim identical(@tally, old @tally) and @has_options_of(old self)
   claim if result is some(ended) {
     identical(ended, old @open)
       and @closed == old @closed + [(ended.accepted, ended.rejected)]
-      and identical(@open, ended.successor(@open.number))
+      and identical(@open, ended.successor(@open.number, @forget_after))
   }
 
   number = now / @length
   if number <= @open.number { return none }
-  next = @open.successor(number)
+  next = @open.successor(number, @forget_after)
   @closed = proof_only(@closed + [(@open.accepted, @open.rejected)])
   replace(edit @open, next)
 }
@@ -80,7 +82,7 @@ pub fn Aggregator.skip_to(edit self, now: Duration) {
   claim @open.number
     == if is_unused { max(old @open.number, now / @length) } else { old @open.number }
   claim @open.has_metrics_of(old @open) and @open.quotas == old @open.quotas
-  claim identical(@tally, old @tally) and @closed == old @closed and @length == old @length
+  claim identical(@tally, old @tally) and @closed == old @closed and @has_options_of(old self)
 
   if @open.accepted == 0 and @open.rejected == 0 {
     @open.renumber(max(@open.number, now / @length))
@@ -113,7 +115,7 @@ pub fn Aggregator.add_datagram(edit self, datagram: [u8]) {
 
   // The lines take their turns in order, and nothing else happens.
   claim any run: Run { run.follows(parts, old self, self) }
-  claim @length == old @length
+  claim @has_options_of(old self)
 
   // A good line is never lost, whatever is beside it, unless it's tallied as over a limit.
   claim @tally.good_lines() == old @tally.good_lines() + good_count(parts)

@@ -32,7 +32,7 @@ test "skipping keeps the gauges, and never passes over a line" {
   state.skip_to(55s)
   next = state.advance(55s) else panic("its time is up")
   expect next.number == 3 and next.accepted + next.rejected == 1
-  expect next.gauges == Map.of_pairs([("depth", 7 * one)])
+  expect next.gauges == Map.of_pairs([("depth", interval.Gauge { level: 7 * one, quiet: 1 })])
 }
 
 type Kind = c | g | ms | s

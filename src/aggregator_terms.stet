@@ -1,6 +1,10 @@
 // The terms that Aggregator's claims are written in. None of this runs.
 part of aggregator
 
+spec fn Aggregator.has_options_of(self, other: Aggregator) -> Bool {
+  @length == other.length and @forget_after == other.forget_after
+}
+
 spec fn Tally.lines(self) -> Int { @accepted + @rejected }
 
 spec fn line_count(datagram: [u8]) -> Int {

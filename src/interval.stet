@@ -5,9 +5,15 @@ import ./amount { Amount, Rate, full_rate, max_amount }
 import ./line { Line, Rejection }
 import ./timer { Timer, Timing }
 
-// The most that one interval holds. Each kind of metric has its own `names`, so gauges, which are
-// never forgotten, can't crowd out the rest. The other two are totals over all names.
+// The most that one interval holds. Each kind of metric has its own `names`, so gauges, which
+// outlast it, can't crowd out the rest. The other two are totals over all names.
 pub data Quotas { names: Size = 50_000, timings: Size = 5_000_000, members: Size = 500_000 }
+
+// How many quiet intervals in a row a gauge is reported in, before it's forgotten.
+pub type QuietLimit = Int where 1 <= it <= 100_000
+
+// `quiet` is how many intervals in a row have accepted no line for it, including the one it's in.
+pub data Gauge { level: Amount, quiet: Int = 0 }
 
 pub type Interval {
   pub readonly quotas: Quotas = Quotas {},
@@ -15,7 +21,7 @@ pub type Interval {
   pub readonly accepted: Int = 0,
   pub readonly rejected: Int = 0,
   pub readonly counters: Map<Text, Amount> = Map(),
-  pub readonly gauges: Map<Text, Amount> = Map(),
+  pub readonly gauges: Map<Text, Gauge> = Map(),
   pub readonly timers: Map<Text, Timer> = Map(),
   pub readonly sets: Map<Text, Set<List<u8>>> = Map(),
   timing_count: Size = 0,
@@ -29,12 +35,16 @@ pub type Interval {
 pub fn Interval.new(quotas: Quotas = Quotas {}) -> Interval { Interval { quotas } }
 
 // Returns the interval that follows this one, before any line has reached it.
-pub fn Interval.successor(self, number: Int) -> Interval {
+pub fn Interval.successor(self, number: Int, forget_after: QuietLimit?) -> Interval {
   claim result.number == number and result.accepted == 0 and result.rejected == 0
-  claim identical(result.gauges, @gauges) and result.quotas == @quotas
+  claim result.quotas == @quotas
   claim result.counters.is_empty() and result.timers.is_empty() and result.sets.is_empty()
+  claim carries_gauges(self, result, forget_after)
 
-  Interval { quotas: @quotas, number, gauges: @gauges }
+  var gauges = copy @gauges
+  if forget_after is some(limit) { gauges.retain((_, gauge) => gauge.quiet < limit) }
+  for _, edit gauge in gauges { gauge.quiet += 1 }
+  Interval { quotas: @quotas, number, gauges }
 }
 
 pub fn Interval.renumber(edit self, number: Int) { @number = number }
@@ -55,11 +65,11 @@ fn Interval.count(edit self, name: Str, value: Amount, rate: Rate) fails Rejecti
 
 fn Interval.set_gauge(edit self, name: Str, level: Amount) fails Rejection {
   if not @quotas.admits(name, @gauges) { fail :too_many_names }
-  @gauges[name] = level
+  @gauges[name] = Gauge { level }
 }
 
 fn Interval.move_gauge(edit self, name: Str, change: Amount) fails Rejection {
-  @set_gauge(name, Amount.of((@gauges.get(name) else 0) + change) else fail :overflow)
+  @set_gauge(name, Amount.of((@gauges.get(name)?.level else 0) + change) else fail :overflow)
 }
 
 fn Interval.time(edit self, name: Str, timing: Timing, rate: Rate) fails Rejection {

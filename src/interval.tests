@@ -17,7 +17,7 @@ test "a counter totals its scaled values, and starts again empty" {
   gathered = interval_of(["a:1|c", "b:5|c", "a:2|c|@0.1", "a:-0.5|c"])
   expect gathered.counters == Map.of_pairs([("a", 41 * one / 2), ("b", 5 * one)])
   expect gathered.accepted == 4
-  expect gathered.successor(1) == Interval { number: 1 }
+  expect gathered.successor(1, none) == Interval { number: 1 }
 }
 
 test "a line that would overflow a counter is rejected" {
@@ -25,10 +25,15 @@ test "a line that would overflow a counter is rejected" {
   gathered.expect_rejection(each("high:1|c", "low:-1|c", "new:1e20|c|@0.5"), :overflow)
 }
 
+fn gauges_of(levels: [(Text, Amount)], quiet: Int) -> Map<Text, Gauge> {
+  Map.of(levels, ((name, level)) => (name, Gauge { level, quiet }))
+}
+
 test "a gauge is set or moved, and keeps its level" {
   gathered = interval_of(["a:9|g", "a:5|g", "a:+2|g", "a:-0.5|g", "b:-3|g", "a:1|c"])
-  expect gathered.gauges == Map.of_pairs([("a", 13 * one / 2), ("b", -3 * one)])
-  expect gathered.successor(1) == Interval { number: 1, gauges: gathered.gauges }
+  levels: List<(Text, Amount)> = [("a", 13 * one / 2), ("b", -3 * one)]
+  expect gathered.gauges == gauges_of(levels, quiet: 0)
+  expect gathered.successor(1, none) == Interval { number: 1, gauges: gauges_of(levels, quiet: 1) }
 }
 
 test "a line that would overflow a gauge is rejected" {
@@ -40,13 +45,13 @@ test "a set has each member once, and starts again empty" {
   gathered = interval_of(["a:ann|s", "a:Ann|s", "a:ann|s|@0.1", "b:ann|s", "b:1|s", "b:1.0|s"])
   expect gathered.sets["a"].size == 2 and gathered.sets["b"].size == 3
   expect gathered.accepted == 6
-  expect gathered.successor(1) == Interval { number: 1 }
+  expect gathered.successor(1, none) == Interval { number: 1 }
 }
 
 test "a timer keeps each timing, scales only its count, and starts again empty" {
   gathered = interval_of(["db:3|ms", "db:2|ms|@0.1"])
   expect gathered.timers["db"] == Timer { count: 11 * one, timings: [3_000_000, 2_000_000] }
-  expect gathered.successor(1) == Interval { number: 1 }
+  expect gathered.successor(1, none) == Interval { number: 1 }
 }
 
 test "a line that would overflow a timer's count is rejected" {
@@ -63,7 +68,7 @@ test "each kind has its own quota of names, and a known name still counts" {
   }
 
   // Only gauges are still there in the next interval.
-  var next = gathered.successor(1)
+  var next = gathered.successor(1, none)
   for kind in ["c", "ms", "s"] { next.add(line.parse("new:1|{kind}")) }
   next.expect_rejection("new:1|g", :too_many_names)
 }
@@ -71,13 +76,13 @@ test "each kind has its own quota of names, and a known name still counts" {
 test "timers share a quota of timings, which each interval renews" {
   var gathered = interval_of(["a:1|ms", "b:1|ms"], Quotas { timings: 2 })
   gathered.expect_rejection(each("a:1|ms", "c:1|ms"), :too_many_timings)
-  var next = gathered.successor(1)
+  var next = gathered.successor(1, none)
   next.add(line.parse("a:1|ms"))
 }
 
 test "sets share a quota of members, which a repeat doesn't use" {
   var gathered = interval_of(["a:x|s", "a:x|s", "b:x|s", "a:x|s"], Quotas { members: 2 })
   gathered.expect_rejection(each("a:y|s", "c:x|s"), :too_many_members)
-  var next = gathered.successor(1)
+  var next = gathered.successor(1, none)
   next.add(line.parse("a:y|s"))
 }

@@ -15,9 +15,10 @@ pub spec fn takes_effect(input: Line, before: Interval, after: Interval) -> Bool
   match input.event {
     :count(value, rate) => after.counters.get(name) is some(total)
       and amount.is_scaled(total - (before.counters.get(name) else 0), value, rate)
-    :set_gauge(level) => after.gauges.get(name) == level
-    :move_gauge(change) =>
-      after.gauges.get(name) is some(level) and level == (before.gauges.get(name) else 0) + change
+    :set_gauge(level) => after.gauges.get(name) == Gauge { level, quiet: 0 }
+    :move_gauge(change) => after.gauges.get(name) is some(gauge)
+      and gauge.level == (before.gauges.get(name)?.level else 0) + change
+      and gauge.quiet == 0
     :time(timing, rate) => after.timers.get(name) is some(entry)
       and entry.timings == before.timings_of(name) + [timing]
       and amount.is_scaled(entry.count - (before.timers.get(name)?.count else 0), amount.one, rate)
@@ -39,6 +40,21 @@ pub spec fn spares_others(input: Line, before: Interval, after: Interval) -> Boo
   }
 }
 
+// Whether `after` has the levels of `before`, each one interval quieter, except for the gauges that
+// have now been reported in `forget_after` quiet intervals.
+pub spec fn carries_gauges(before: Interval, after: Interval, forget_after: QuietLimit?) -> Bool {
+  every name: Text {
+    if before.gauges.get(name) is some(gauge)
+        and not (forget_after is some(limit) and gauge.quiet >= limit) {
+      after.gauges.get(name) is some(kept)
+        and kept.level == gauge.level
+        and kept.quiet == gauge.quiet + 1
+    } else {
+      not after.gauges.has(name)
+    }
+  }
+}
+
 // Whether the scaled value, and the total with it, are both in range.
 spec fn fits(total: Int, value: Int, rate: Int) -> Bool {
   -max_amount * rate <= value * full_rate <= max_amount * rate
@@ -53,7 +69,7 @@ pub spec fn Interval.has_room_for(self, input: Line) -> Bool {
       and fits(@counters.get(name) else 0, value, rate)
     :set_gauge(_) => @gauges.has(name) or @gauges.size < @quotas.names
     :move_gauge(change) => (@gauges.has(name) or @gauges.size < @quotas.names)
-      and -max_amount <= (@gauges.get(name) else 0) + change <= max_amount
+      and -max_amount <= (@gauges.get(name)?.level else 0) + change <= max_amount
     :time(_, rate) => (@timers.has(name) or @timers.size < @quotas.names)
       and @timing_count < @quotas.timings
       and fits(@timers.get(name)?.count else 0, amount.one, rate)
@@ -76,7 +92,7 @@ pub spec fn Interval.would_exceed(self, input: Line, reason: Rejection) -> Bool 
       not @has_member(name, member) and @member_count == @quotas.members
     (:overflow, :count(value, rate)) => not fits(@counters.get(name) else 0, value, rate)
     (:overflow, :move_gauge(change)) =>
-      not -max_amount <= (@gauges.get(name) else 0) + change <= max_amount
+      not -max_amount <= (@gauges.get(name)?.level else 0) + change <= max_amount
     (:overflow, :time(_, rate)) => not fits(@timers.get(name)?.count else 0, amount.one, rate)
     else => false
   }

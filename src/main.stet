@@ -1,4 +1,4 @@
-// statsd --udp HOST:PORT --tcp HOST:PORT [--interval 10s] [--keep 60]
+// statsd --udp HOST:PORT --tcp HOST:PORT [--interval 10s] [--keep 60] [--forget-after N]
 //
 // Applications send StatsD lines to the UDP port, and readers fetch the results from the TCP port.
 
@@ -11,14 +11,16 @@ import server/listener
 import ./aggregator { Aggregator, Intake, Length }
 import ./collector
 import ./history { Archive, History, Keep }
+import ./interval { QuietLimit }
 import ./talk
 
 // Folds StatsD lines into fixed intervals.
 data Options is cli.Cli {
-  udp: net.Address,        // where applications send lines
-  tcp: net.Address,        // where readers connect
-  interval: Length = 10s,  // how long each interval lasts
-  keep: Keep = 60,         // how many intervals readers can fetch
+  udp: net.Address,                  // where applications send lines
+  tcp: net.Address,                  // where readers connect
+  interval: Length = 10s,            // how long each interval lasts
+  keep: Keep = 60,                   // how many intervals readers can fetch
+  forget_after: QuietLimit? = none,  // how many quiet intervals a gauge is kept for
 }
 
 // An application is sent nothing, so it has nothing to wait for.
@@ -41,9 +43,9 @@ claim never uses History.recent except [talk.handle_connection]
 
 // The exit code is 2 for a bad option, and 1 for any other failure.
 fn main() {
-  Options { udp, tcp, interval, keep } = cli.read<Options>("statsd")
+  Options { udp, tcp, interval, keep, forget_after } = cli.read<Options>("statsd")
   socket = net.listen_udp(udp.host, udp.port)
-  with Intake = Aggregator.new(interval), Archive = History.new(keep) {
+  with Intake = Aggregator.new(interval, forget_after), Archive = History.new(keep) {
     has_listened = listener.serve(
       tcp.host,
       tcp.port,

@@ -73,6 +73,59 @@ test "a gauge keeps its level through a quiet interval" {
   })
 }
 
+// Each report in the history, as its number and then its gauges.
+fn gauge_history() -> List<Text> {
+  var reports = List<Text>()
+  for text in ask("recent 99").lines() {
+    if text.words().list() is ["interval", number, ..] { reports.push("{number}:") }
+    if text.strip_prefix("gauge") is some(gauge) { reports[reports.size - 1].add(gauge) }
+  }
+
+  reports
+}
+
+test "a gauge is kept for good, unless an option says otherwise" {
+  with_server("--interval 1s {each("", "--forget-after 100000")}", () => {
+    fire("depth:7|g")
+    wait(1001s + 500ms, jumps: 2000)
+    expect undated(ask("recent")) == ["interval 1000 accepted=0 rejected=0", "gauge depth 7", "end"]
+  })
+}
+
+test "a gauge is forgotten after its quiet intervals, and a move then starts from 0" {
+  with_server("--forget-after 2", () => {
+    fire("depth:7|g")
+    wait(40s)
+    fire("depth:+1|g")
+    wait(10s)
+    expect gauge_history() == ["0: depth 7", "1: depth 7", "2: depth 7", "3:", "4: depth 1"]
+  })
+}
+
+test "only an accepted line for a gauge starts its count again" {
+  with_server("--forget-after 2", () => {
+    fire("depth:7|g")
+    wait(20s)
+    fire(each("depth:+0|g", "depth:7|g"))
+    wait(20s)
+    fire("depth:x|g\ndepth:+1e20|g\ndepth:1|c\ndepth:1|ms\ndepth:1|s")
+    wait(20s)
+    expect gauge_history() == List.filled_by(5, number => "{number}: depth 7") + ["5:"]
+  })
+}
+
+test "a skipped interval isn't a quiet one" {
+  with_server("--interval 1s --forget-after 1", () => {
+    fire("depth:7|g")
+    wait(300ms)
+    scenarios.main_host().pause(5s)
+    wait(2s)
+    fire("depth:+1|g")
+    wait(6s)
+    expect gauge_history() == ["0: depth 7", "5: depth 8", "6: depth 8", "7:"]
+  })
+}
+
 test "a set counts its distinct members in each interval" {
   with_server(() => {
     fire("users:ann|s\nusers:bo|s")
@@ -123,7 +176,16 @@ test "a reader may ask for everything with its language's largest number" {
 
 test "an option that's out of range is refused" {
   scenarios.run(main, autostart: false, () => {
-    option = each("--interval 0s", "--interval 2h", "--keep 0")
+    option = each(
+      "--interval 0s",
+      "--interval 2h",
+      "--keep 0",
+      "--forget-after 0",
+      "--forget-after 100001",
+      "--forget-after 10s",
+      "--forget-after 1.5",
+      "--forget-after=",
+    )
     expect run_command("{addresses} {option}").exit_code == 2
   })
 }
@@ -209,6 +271,21 @@ fn fire_large_gauges() {
   for batch in 0..200 {
     fire(List.filled_by(250, i => "{(batch * 250 + i).zero_pad(200)}:1|g").join("\n"))
   }
+}
+
+test "a forgotten gauge's place is free from the start of the next interval" {
+  with_server("--forget-after 1", () => {
+    fire_large_gauges()
+    wait(10s)
+    fire("new:1|g")
+    wait(10s)
+    fire("new:1|g")
+    wait(10s)
+    expect undated(ask("recent")) == ["interval 2 accepted=1 rejected=0", "gauge new 1", "end"]
+    tally = ask("rejected")
+    expect tally.starts_with("lines accepted=50001 rejected=1\n")
+    expect tally.lines().has("rejected too_many_names 1")
+  })
 }
 
 fn stall(reader: Str) {

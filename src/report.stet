@@ -37,7 +37,7 @@ pub fn render(closed: Closed) -> Text {
   var text = ""
   add_heading(edit text, closed)
   add_metrics(edit text, "counter", contents.counters, total => amount.text(total))
-  add_metrics(edit text, "gauge", contents.gauges, level => amount.text(level))
+  add_metrics(edit text, "gauge", contents.gauges, gauge => amount.text(gauge.level))
   add_metrics(edit text, "timer", contents.timers, describe_timer)
   add_metrics(edit text, "set", contents.sets, members => "{members.size}")
   text
