@@ -99,3 +99,29 @@ test "no report leaves out a line that was waiting to be read" (gaps: Delays, pr
 
   expect counted == gaps.size
 }
+
+type Few = Int where 1 <= it <= 8
+
+test "a gauge is in just its quiet reports, however many intervals are skipped" (
+  printing: Delays,
+  forget_after: Few,
+) with Intake = Aggregator.new(1s, forget_after) {
+  socket = net.listen_udp("127.0.0.1", 8125)
+  tasks.cancel_when(
+    () => {
+      :ok(application) = Udp.connect("127.0.0.1", 8125) else panic("it couldn't connect")
+      expect Udp.write(application, "depth:7|g") is :sent
+      _ = tasks.sleep(1m)
+    },
+    () => collect(socket, closed => {
+      _ = tasks.sleep(100ms * printing[Delivered.all().size % printing.size])
+      Delivered.note(closed)
+    }),
+  )
+
+  levels = Delivered.all().map(closed => closed.contents.gauges.get("depth")?.level)
+  expect levels.size > forget_after + 1
+  expect every at, level in levels {
+    if at <= forget_after { level == 7 * one } else { level is none }
+  }
+}

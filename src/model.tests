@@ -92,9 +92,33 @@ fn counter_line(wanted: Name, lines: [Sent]) -> Text? {
   "counter {wanted.text} {decimal_text(try total)}"
 }
 
-fn gauge_line(wanted: Name, lines_since_start: [Sent]) -> Text? {
+// The lines of each interval that has been reported, and the option.
+data Past { intervals: List<List<Sent>> = [], forget_after: Limit? }
+
+type Limit = Int where 1 <= it <= 3
+
+fn is_quiet(wanted: Name, lines: [Sent]) -> Bool {
+  not lines.any(
+    sent => sent is :set(name, _, _) | :raise(name, _, _) | :lower(name, _, _) and name == wanted
+  )
+}
+
+// The lines since the latest run of quiet intervals that was long enough, and has ended.
+fn remembered_lines(wanted: Name, past: Past) -> List<Sent> {
+  if past.forget_after is some(limit) {
+    for end in reverse limit..past.intervals.size {
+      if past.intervals[end - limit..end].all(lines => is_quiet(wanted, lines)) {
+        return past.intervals[end..].flatten()
+      }
+    }
+  }
+
+  past.intervals.flatten()
+}
+
+fn gauge_line(wanted: Name, past: Past) -> Text? {
   var level: Int? = none
-  for sent in lines_since_start {
+  for sent in remembered_lines(wanted, past) {
     match sent {
       :set(name, value, _) if name == wanted => level = value.millionths
       :raise(name, value, _) if name == wanted => level = (level else 0) + value.millionths
@@ -142,9 +166,9 @@ fn set_line(wanted: Name, lines: [Sent]) -> Text? {
   if distinct == 0 { none } else { "set {wanted.text} {distinct}" }
 }
 
-fn expected_metrics(lines: [Sent], lines_since_start: [Sent]) -> List<Text> {
+fn expected_metrics(lines: [Sent], past: Past) -> List<Text> {
   Name.all.filter_map(name => counter_line(name, lines))
-    + Name.all.filter_map(name => gauge_line(name, lines_since_start))
+    + Name.all.filter_map(name => gauge_line(name, past))
     + Name.all.filter_map(name => timer_line(name, lines))
     + Name.all.filter_map(name => set_line(name, lines))
 }
@@ -163,8 +187,8 @@ fn expected_tally(lines: [Sent]) -> List<Text> {
 
 type Datagram = List<Sent>
 
-test "every report agrees with the model" (intervals: List<List<Datagram>>) {
-  var state = Aggregator.new(10s), lines_since_start = List<Sent>()
+test "every report agrees with the model" (intervals: List<List<Datagram>>, forget_after: Limit?) {
+  var state = Aggregator.new(10s, forget_after), past = Past { forget_after }
   for number, datagrams in intervals {
     var lines = List<Sent>()
     for datagram in datagrams {
@@ -172,7 +196,7 @@ test "every report agrees with the model" (intervals: List<List<Datagram>>) {
       lines.extend(datagram)
     }
 
-    lines_since_start.extend(lines)
+    past.intervals.push(lines)
     contents = state.advance(10s * (number + 1)) else panic("its time is up")
     text = report.render(Closed { contents, start: Moment.epoch(), end: Moment.epoch() })
     [heading, ..] = text.lines() else panic("a report has a heading")
@@ -181,7 +205,7 @@ test "every report agrees with the model" (intervals: List<List<Datagram>>) {
     rejected = lines.count(sent => sent is :junk(_))
     expect heading.starts_with("interval {number} ")
     expect heading.ends_with(" accepted={lines.size - rejected} rejected={rejected}")
-    expect metrics == expected_metrics(lines, lines_since_start)
+    expect metrics == expected_metrics(lines, past)
   }
 }
 
@@ -197,24 +221,29 @@ fn ask(command: Str) -> List<Text> {
   write_bytes("reader", "{command}\n", 1s).bytes().utf8_lossy().lines().map(text => Text(text))
 }
 
-test "every reply agrees with the model" (intervals: FewIntervals, ending: Ending) with scenarios {
-  settings = "--udp 127.0.0.1:8125 --tcp 127.0.0.1:8090 --interval 30s --keep 3"
+test "every reply agrees with the model" (
+  intervals: FewIntervals,
+  ending: Ending,
+  forget_after: Limit?,
+) with scenarios {
+  var settings = "--udp 127.0.0.1:8125 --tcp 127.0.0.1:8090 --interval 30s --keep 3"
+  if forget_after is some(limit) { settings.add(" --forget-after {limit}") }
   scenarios.run(main.main, settings: settings.words().list(), () => {
     udp_connect_to("app", 8125)
-    var lines_since_start = List<Sent>(), reports = List<List<Text>>()
+    var past = Past { forget_after }, reports = List<List<Text>>()
     for number, datagrams in intervals {
       for datagram in datagrams {
         _ = write_bytes("app", datagram.map(sent => sent.text() + ending.text).join(""), 1ms)
       }
 
       lines = datagrams.flatten()
-      lines_since_start.extend(lines)
+      past.intervals.push(lines)
       rejected = lines.count(sent => sent is :junk(_))
       heading = "interval {number} accepted={lines.size - rejected} rejected={rejected}"
-      reports.push([heading] + expected_metrics(lines, lines_since_start))
+      reports.push([heading] + expected_metrics(lines, past))
 
       wait(30s)
-      expect ask("rejected") == expected_tally(lines_since_start)
+      expect ask("rejected") == expected_tally(past.intervals.flatten())
       for count in [1, 2, 9] {
         reply = ask("recent {count}")
         undated =
