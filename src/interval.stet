@@ -41,6 +41,15 @@ pub fn Interval.successor(self, number: Int, forget_after: QuietLimit?) -> Inter
   claim result.counters.is_empty() and result.timers.is_empty() and result.sets.is_empty()
   claim carries_gauges(self, result, forget_after)
 
+  // Whatever the option, a gauge that's in use never loses its level, and no dead one outstays it.
+  claim every name, gauge in @gauges {
+    if gauge.quiet == 0 or forget_after is none { result.gauges.get(name)?.level == gauge.level }
+  }
+
+  claim every _, gauge in result.gauges {
+    if forget_after is some(limit) { gauge.quiet <= limit }
+  }
+
   var gauges = copy @gauges
   if forget_after is some(limit) { gauges.retain((_, gauge) => gauge.quiet < limit) }
   for _, edit gauge in gauges { gauge.quiet += 1 }
