@@ -1,5 +1,11 @@
 # Notes
 
+## Open questions
+- **May the memory figure depend on the limit on open files?** Readers get no cap, and each can cost
+  about 100 KB, so no figure holds for any number of them. README.md therefore starts the server
+  under `ulimit -n 10000`. Many service managers allow 500,000 files or more, and there some 25,000
+  stalled readers could pass 4 GB. The alternative is a cap on readers in the server itself.
+
 ## Rules that must always hold
 1. Every accepted line counts in exactly one interval: the one that's open when the server reads it.
 2. A counter sampled at one in ten adds ten times its value, and likewise for other rates.
@@ -11,8 +17,8 @@
    member once.
 6. An application never waits. The server sends it nothing, and a slow reader doesn't hold up its
    lines.
-7. Nothing that anyone sends, or leaves unread, stops the server or takes it past the memory that
-   README.md gives.
+7. Nothing that anyone sends, or leaves unread, stops the server or takes it past 4 GB of memory,
+   with any options, when it's started as README.md says.
 8. A reply that ends with `end` is whole.
 
 ## Other rules that a user would notice
@@ -45,5 +51,5 @@
 - A reader that finds every place taken gets `error too many readers`.
 - A reader is disconnected after a minute of silence, or if one reply takes over a minute to send.
 - A reply is also cut off as soon as the reports that have been finished since it began total more
-  than 256 MiB, whether or not its reader is reading. Either way the connection is reset, and there's
-  no `end`.
+  than 256 MiB, whether or not its reader is reading. Either way the connection is reset, and
+  there's no `end`.

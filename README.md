@@ -6,6 +6,7 @@ counters, gauges, timers and sets into fixed intervals, which readers fetch over
 ## Running it
 
     stet build
+    ulimit -n 10000
     tmp/main --udp 127.0.0.1:8125 --tcp 127.0.0.1:8126
 
 `--interval` is from `1s` to `1h` (`10s` by default), and `--keep` is how many intervals readers can
@@ -24,12 +25,12 @@ That prints:
     set users 1
     end
 
-Gauges are kept for good, and once there are 50,000 every new one is rejected. So if their names come
-and go, as they do when they're named after pods, add `--forget-after N`, with N from 1 to 100000. A
-gauge is then forgotten once it has been reported in N quiet intervals in a row, meaning intervals
-that accepted no line for it. The option doesn't suit a gauge that's only moved now and then, since
-a move after it's forgotten starts from 0. Send such a gauge `+0` every interval, or leave the option
-off.
+Gauges are kept for good, and once there are 50,000 every new one is rejected. So if their names
+come and go, as they do when they're named after pods, add `--forget-after N`, with N from 1 to
+100000. A gauge is then forgotten once it has been reported in N quiet intervals in a row, meaning
+intervals that accepted no line for it. The option doesn't suit a gauge that's only moved now and
+then, since a move after it's forgotten starts from 0. Send such a gauge `+0` every interval, or
+leave the option off.
 
 ## Sending
 
@@ -67,23 +68,33 @@ A command is one line, and each reply ends with the line `end`. Any other line g
 - `rejected` gives the tally since the server started: `lines accepted=4 rejected=1`, and then a
   line for each reason, such as `rejected malformed 1`.
 
-A reply is cut off if it takes over a minute, or as soon as the reports that have been finished since
-it began total more than 256 MiB. The connection is then closed with no `end`, so use a reply only
-once you have its `end`.
+A reply is cut off if it takes over a minute, or as soon as the reports that have been finished
+since it began total more than 256 MiB. The connection is then closed with no `end`, so use a reply
+only once you have its `end`.
 
 ## Limits
 
 - Nothing is saved across a restart: not the history, the open interval, the gauges or the tally.
 - There are no accounts, so both ports belong on a trusted network.
-- The server doesn't fit itself to the machine's memory. With too little, it's killed.
+- The server doesn't fit itself to the machine's memory. With less than the figure below, it may be
+  killed.
 - Quotas don't grow with `--interval`. With `1h`, a steady 1,400 timings a second fill theirs.
 - Readers have no cap of their own, and one address may take every place. They share a core with the
   lines, so hundreds of greedy ones can make the system drop datagrams.
 
 On a four-core machine it took 200,000 one-line datagrams a second, and a million lines a second in
-batches of 40, and lost none. Filling every quota of one interval took 400 MB, and the history can
-add 256 MiB. The server has no lower ceiling of its own, so leave it room for a few such intervals.
-Readers that stall can hold on to another 256 MiB.
+batches of 40, and lost none.
+
+## Memory
+
+**4 GB is enough, whatever senders and readers do, and with any options,** if the server is started
+as above, under `ulimit -n 10000`. That limit matters because readers get three places for every four
+files, and each reader can cost about 100 KB. So a higher limit can take more memory. The system's
+own buffers for sockets aren't in the figure.
+
+The most that has been measured is 2.1 GB. That was with every quota full, interval after interval,
+a full history, 7,400 stalled readers, and printing so far behind that three intervals were held at
+once. The history has up to 256 MiB of reports, and all stalled replies together another 256 MiB.
 
 ## What's proved
 
@@ -95,6 +106,7 @@ From a datagram's bytes to the open interval:
   would pass a quota or overflow.
 - An accepted line changes its own metric as the first table says, and no other. Its rounded value
   is scaled to the nearest millionth, and exactly when the rate is exactly one in n, as 0.1 is.
+- An accepted line for a gauge starts its count of quiet intervals again, and no other line does.
 - A rejected line changes no metric, and is tallied once, under a reason that's true of it.
 - Each datagram that's read is added once, to the interval that the steady clock then falls in.
 - Lines come in no other way, and the server sends nothing over UDP.
@@ -103,7 +115,9 @@ From one interval to the next:
 
 - Every line counts in exactly one interval, so the intervals' `accepted` and `rejected` add up to
   the tally's. No interval is opened twice, and none that has a line is skipped.
-- A new interval has the last one's gauges, and no counters, timers or sets.
+- A new interval has no counters, timers or sets. It has the last one's gauges at the same levels,
+  except for just those that have now had `--forget-after` quiet intervals in a row. Without that
+  option it has them all. A skipped interval isn't counted.
 - An interval stays within its quotas.
 
 From a closed interval to a reader:
@@ -118,9 +132,11 @@ From a closed interval to a reader:
 - The history has the latest reports, in order, and stays within its limits. It drops one only if
   there's no room for it.
 - `recent N` sends the latest N of those, or all if there are fewer, oldest first and once each.
+- The history says that a reply is too late just when over 256 MiB has been finished since it began.
+  Cutting it off then, and freeing what it held, is only tested.
 
-No overflow or bad index in this program's own code can stop it, short of a count of lines passing
-2^63. Running out of memory or a failed UDP socket can.
+No overflow or bad index in this program's own code can stop it, short of a count of lines or
+intervals passing 2^63. Running out of memory or a failed UDP socket can.
 
 ## What's only tested
 
@@ -131,7 +147,8 @@ more memory, and that lines are still read while printing is behind.
 
 The tests compare reports and the whole server's replies with a slow model, race senders and readers
 on a simulated network, and make printing fall behind. Scripts fill every quota in the built
-program, flood it, suspend it and take every reader's place. slow/trickling_reader.py takes over a
-minute, so it's run by hand.
+program, flood it, suspend it, stall its readers and take every reader's place. Those in slow/ take
+over a minute, so they're run by hand.
 
-Nothing checks the speed and memory figures above, which were measured once.
+The 4 GB isn't proved. slow/memory_ceiling.py measures the peak, and fails if a quarter of the
+figure isn't left. Nothing checks the speed figures, which were measured once.

@@ -1,0 +1,168 @@
+#!/usr/bin/env python3
+"""Fills every quota, interval after interval, with a full history and stalled readers in nearly
+every place, and checks the server's peak against README.md's figure. It takes five minutes. Set
+PROGRAM to the server and PORT to a free port."""
+import os
+import resource
+import socket
+import subprocess
+import sys
+from collections import deque
+from contextlib import contextmanager
+from time import monotonic, sleep
+
+ADDRESS = ("127.0.0.1", int(os.environ["PORT"]))
+MAX_BYTES, FILE_LIMIT = 4_000_000_000, 10_000
+CROWD = 7400  # That's nearly all of the 7,500 places.
+INTERVAL_SECONDS = 8
+NAMES, TIMINGS, MEMBERS = 50_000, 5_000_000, 500_000
+LARGEST_DATAGRAM = 65_507
+LONGEST_AMOUNT, LONGEST_TIMING = b"-99999999999999999999.999999", b"999999999999.999999"
+
+
+def full_interval(size, is_spread):
+    """Fills every quota. Other sizes and shapes can't reuse the blocks that the last one freed."""
+    name = lambda number: b"%0*d" % (size, number)
+    for i in range(NAMES):
+        yield b"%s:%s|c" % (name(i), LONGEST_AMOUNT)
+        yield b"%0200d:%s|g" % (i, LONGEST_AMOUNT[1:])
+    for i in range(MEMBERS):
+        yield b"%s:%s|s" % (name(i % NAMES if is_spread or i < NAMES else 0), name(i))
+
+    # A list of 129 timings has just doubled.
+    busy = [b"%x" % i for i in range(TIMINGS // 129 - NAMES // 129 if is_spread else 1)]
+    for i in range(NAMES - len(busy)):
+        yield b"%s:%s|ms|@3e-18" % (name(i), LONGEST_TIMING)
+    for i in range(TIMINGS - NAMES + len(busy)):
+        yield b"%s:%d|ms" % (busy[i % len(busy)], i * 7919 % 1000)
+
+
+def pack(lines):
+    """Yields datagrams that are as full as they can be, each with its number of lines."""
+    batch, size = [], 0
+    for line in lines:
+        if size + len(line) > LARGEST_DATAGRAM:
+            yield b"\n".join(batch), len(batch)
+            batch, size = [], 0
+        batch.append(line)
+        size += len(line) + 1
+    yield b"\n".join(batch), len(batch)
+
+
+class Sender:
+    """Waits for each datagram to be tallied, so that the system never has to drop one."""
+
+    def __init__(self):
+        self.application = socket.socket(type=socket.SOCK_DGRAM)
+        self.stream = socket.create_connection(ADDRESS, timeout=60).makefile("rwb")
+        self.sent = 0
+
+    def accepted(self):
+        self.stream.write(b"rejected\n")
+        self.stream.flush()
+        heading = self.stream.readline()
+        assert heading.endswith(b" rejected=0\n"), heading
+        while self.stream.readline() not in (b"end\n", b""):
+            pass
+        return int(heading.split()[1].removeprefix(b"accepted="))
+
+    def send(self, datagrams, deadline):
+        for datagram, line_count in datagrams:
+            self.application.sendto(datagram, ADDRESS)
+            self.sent += line_count
+            while self.accepted() < self.sent:
+                assert monotonic() < deadline, "the lines didn't fit in one interval"
+
+
+def stall(commands):
+    """Small segments and a small window keep down what the system buffers for it."""
+    reader = socket.socket()
+    reader.setsockopt(socket.SOL_SOCKET, socket.SO_RCVBUF, 1024)
+    reader.setsockopt(socket.IPPROTO_TCP, socket.TCP_MAXSEG, 536)
+    reader.connect(ADDRESS)
+    reader.sendall(commands)
+    return reader
+
+
+def renew(crowd):
+    """Replaces a fifth of the crowd, so that nobody's minute runs out. A reader that sends commands
+    ahead costs the most, since the server buffers their replies."""
+    for _ in range(CROWD // 5):
+        if len(crowd) == CROWD:
+            crowd.popleft().close()
+        crowd.append(stall(b"rejected\n" * 1500))
+
+
+@contextmanager
+def starved_printer(pid):
+    """Has every thread but the main one share a core with a busy process, and give way to it."""
+    *others, core = os.sched_getaffinity(0)
+    busy = subprocess.Popen([sys.executable, "-c", "for _ in range(10**10): pass"])
+    try:
+        os.sched_setaffinity(busy.pid, [core])
+        for thread in map(int, os.listdir(f"/proc/{pid}/task")):
+            os.sched_setaffinity(thread, others if thread == pid else [core])
+            if thread != pid:
+                os.sched_setscheduler(thread, os.SCHED_IDLE, os.sched_param(0))
+        yield
+    finally:
+        busy.kill()
+
+
+def latest_heading():
+    with stall(b"recent\n") as reader:
+        return reader.makefile("rb").readline()
+
+
+def peak_bytes(pid):
+    with open(f"/proc/{pid}/status") as status:
+        return next(int(line.split()[1]) * 1024 for line in status if line.startswith("VmHWM"))
+
+
+def check_memory(pid, shapes):
+    sender, next_start = Sender(), monotonic()
+    holders, crowd = [], deque()
+
+    def fill(what, intervals):
+        nonlocal next_start
+        for datagrams in intervals:
+            sleep(max(0, next_start + 0.1 - monotonic()))
+            next_start += INTERVAL_SECONDS
+            holders.append(stall(b"recent 100000\n"))
+            sender.send(datagrams, next_start)
+            renew(crowd)
+            while len(os.listdir(f"/proc/{pid}/fd")) < len(crowd):
+                assert monotonic() < next_start, "the readers didn't get their places"
+                sleep(0.05)
+        print(f"{what}: the peak so far is {peak_bytes(pid) // 1_000_000} MB", flush=True)
+        assert peak_bytes(pid) < MAX_BYTES * 3 // 4, "too little of the margin is left"
+
+    fill("the largest reports", [shapes[0]] * 12)
+    fill("changing shapes", shapes[::-1] * 2)
+
+    # One full interval is then being printed, one is queued and one is open. There can't be more.
+    with starved_printer(pid):
+        latest = latest_heading()
+        fill("printing behind", shapes[:2])
+        assert latest_heading() == latest, "printing kept up"
+
+
+def main():
+    resource.setrlimit(resource.RLIMIT_NOFILE, (FILE_LIMIT, FILE_LIMIT))
+    shapes = [
+        list(pack(full_interval(size, is_spread)))
+        for size in (200, 170, 140, 110)
+        for is_spread in (False, True)
+    ]
+    address = "{}:{}".format(*ADDRESS)
+    options = ["--udp", address, "--tcp", address, "--interval", f"{INTERVAL_SECONDS}s"]
+    options += ["--keep", "100000", "--forget-after", "100000"]
+    server = subprocess.Popen([os.environ["PROGRAM"], *options], stdout=subprocess.PIPE)
+    try:
+        assert server.stdout.readline().startswith(b"listening"), "the server didn't start"
+        check_memory(server.pid, shapes)
+    finally:
+        server.kill()
+
+
+main()
