@@ -132,6 +132,7 @@ From a closed interval to a reader:
 - The history has the latest reports, in order, and stays within its limits. It drops one only if
   there's no room for it.
 - `recent N` sends the latest N of those, or all if there are fewer, oldest first and once each.
+  If one can't be sent, no `end` follows.
 - The history says that a reply is too late just when over 256 MiB has been finished since it began.
   Cutting it off then, and freeing what it held, is only tested.
 

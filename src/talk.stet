@@ -73,6 +73,9 @@ pub fn handle_connection(edit connection: listener.Connection) {
 
   claim if succeeds { send_reports never failed }
 
+  // Nothing follows a reply that was cut off, so it can't pass for a whole one.
+  claim before listener.Connection.send { send_reports never failed }
+
   // Each `recent` is answered once, before the next command is read.
   claim before listener.Connection.read_line {
     after parse_command returned some(:recent(_)) { send_reports returned _ }
