@@ -1,6 +1,7 @@
 #!/usr/bin/env python3
-"""Checks that a reader who keeps reading, but too slowly, is cut off after a minute. A scene can't
-show that, since its clients read all or nothing. Set PROGRAM to the server and PORT to a free port."""
+"""Checks that a reader who keeps reading, but too slowly, is cut off at each limit. A scene can't
+show that, since its clients read all or nothing. Set PROGRAM to the server and PORT to a free port.
+"""
 import os
 import socket
 import subprocess
@@ -31,21 +32,24 @@ def seconds_until_cut_off():
     return monotonic() - asked
 
 
-def main():
+def check_cut_off(interval_seconds, earliest):
     address = f"127.0.0.1:{PORT}"
-    options = ["--udp", address, "--tcp", address, "--interval", "1s"]
+    options = ["--udp", address, "--tcp", address, "--interval", f"{interval_seconds}s"]
     server = subprocess.Popen([os.environ["PROGRAM"], *options], stdout=subprocess.PIPE)
     try:
         assert server.stdout.readline().startswith(b"listening"), "the server didn't start"
         send_gauges()
-        sleep(10)
+        sleep(10 * interval_seconds)
         seconds = seconds_until_cut_off()
 
         # It first reads what the system had buffered.
-        assert 60 <= seconds < 90, seconds
+        assert earliest <= seconds < earliest + 30, seconds
         assert server.poll() is None, "the server stopped"
     finally:
         server.kill()
+        server.wait()
 
 
-main()
+# The 26th report passes 256 MiB, so the minute comes first only with the longer interval.
+check_cut_off(interval_seconds=1, earliest=25)
+check_cut_off(interval_seconds=3, earliest=60)
