@@ -1,10 +1,7 @@
 # Notes
 
 ## Open questions
-- **May the memory figure depend on the limit on open files?** Readers get no cap, and each can cost
-  about 100 KB, so no figure holds for any number of them. README.md therefore starts the server
-  under `ulimit -n 10000`. Many service managers allow 500,000 files or more, and there some 25,000
-  stalled readers could pass 4 GB. The alternative is a cap on readers in the server itself.
+None.
 
 ## Rules that must always hold
 1. Every accepted line counts in exactly one interval: the one that's open when the server reads it.
@@ -17,9 +14,12 @@
    member once.
 6. An application never waits. The server sends it nothing, and a slow reader doesn't hold up its
    lines.
-7. Nothing that anyone sends, or leaves unread, stops the server or takes it past 4 GB of memory,
-   with any options, when it's started as README.md says.
+7. Nothing that anyone sends, tags included, or leaves unread, stops the server or takes it past
+   4 GB of memory, with any options, when it's started as README.md says.
 8. A reply that ends with `end` is whole.
+9. Two accepted lines share a series exactly when they have the same type, name and tags, in any
+   order. Each series is a metric of its own under the rules above.
+10. A total is what its accepted lines would have given without their tags, limits aside.
 
 ## Other rules that a user would notice
 - Intervals are numbered from 0, and timed from the server's start by the steady clock. They aren't
@@ -29,11 +29,19 @@
   for the rest of the interval that it's in. It drops no interval in which it read a line.
 - A datagram that the system drops before the server reads it is neither accepted nor rejected.
 - Lines end with LF or CR LF, which the last may leave off. Empty lines aren't counted.
-- Each type has its own names, so a counter and a gauge may share one.
+- Each type has its own names, so a counter and a gauge may share one. `ms`, `h` and `d` are one type.
+- Tags are compared whole, byte for byte, so `env:a` and `env:b` are two tags, as are `a` and `A`.
+- The 400 bytes are counted once empty and repeated tags are gone, however long the line was.
+- A line is `bad_tags` only if nothing else is wrong with how it's written.
+- A line that would be both its name's 10,001st tagged series and its type's 50,001st series is
+  `too_many_series`, which points to the runaway tag.
+- A name's untagged series isn't one of its 10,000. A gauge that was carried over is, until it's
+  forgotten.
 - A gauge that's moved before it's set starts from 0. To set a negative level, send 0 and then the
   negative number.
 - An interval is quiet for a gauge if it accepted no line for it. Any accepted line starts the count
-  again, even `+0` or the same level. A rejected line doesn't, nor does one of another type.
+  again, even `+0` or the same level. A rejected line doesn't, nor does one of another type or with
+  other tags.
 - A skipped interval isn't a quiet one. One in which the server read for only part of the time is.
 - A gauge is forgotten when its last quiet interval ends. Its place is free from the start of the
   next, and a later line makes it anew. Finished reports and the tally don't change.
@@ -45,7 +53,10 @@
 - Each line is rounded by itself, so three counts of 1 at a rate of 0.3 total 9.999999. A rate is
   kept to 18 places, and an exponent is from -999 to 999.
 - Set members are compared byte for byte, so `1` and `1.0` are two.
-- A report lists counters, gauges, timers and then sets, each in order of name.
+- A report lists counters, gauges, timers and then sets, each in order of name. A name's untagged
+  series comes first, then its tagged ones in byte order of their printed tags, and then its total.
+- A name gets a total even if it has only one series, so long as that's tagged. A gauge never does.
+- A total uses no quota and rejects no line. A counter's, or a timer's `count`, may pass ±10^20.
 - The history drops its oldest reports early if they'd pass 256 MiB, but always has the latest.
 - A command needs its line ending. One without it, or an HTTP request, gets no reply.
 - A reader that finds every place taken gets `error too many readers`.
