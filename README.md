@@ -40,7 +40,7 @@ A datagram has any number of lines, each `NAME:VALUE|TYPE` or `NAME:VALUE|TYPE|@
 |-|-|-|
 | `c` | Adds VALUE ÷ RATE to a counter | Gone |
 | `g` | Sets a gauge, or moves it if VALUE starts with `+` or `-` | Keeps its level, unless it's forgotten |
-| `ms` | Gives a timer a sample, and adds 1 ÷ RATE to its `count` | Gone |
+| `ms`, `h` or `d` | Gives a timer a sample, and adds 1 ÷ RATE to its `count` | Gone |
 | `s` | Adds VALUE to a set | Gone |
 
 Numbers are decimals, such as `-1.5` or `1e-05`, kept to the nearest millionth. A bad line is

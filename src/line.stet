@@ -50,7 +50,7 @@ fn parse_event(kind: [u8], value: [u8], rate: Rate) -> Event fails Rejection {
     "c" => :count(parse_amount(value), rate)
     "g" if has_sign(value) => :move_gauge(parse_amount(value))
     "g" => :set_gauge(parse_amount(value))
-    "ms" => :time(Timing.of(parse_amount(value)) else fail :bad_value, rate)
+    "ms" | "h" | "d" => :time(Timing.of(parse_amount(value)) else fail :bad_value, rate)
     "s" => if 1 <= value.size <= max_member_size { :member(value) } else { fail :bad_value }
     else => fail :bad_type
   }

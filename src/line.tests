@@ -5,7 +5,7 @@ expect parse("web.hits:-0.5|c|@0.1").event == :count(-one / 2, full_rate / 10)
 
 test "a line needs a name, a value and a type" {
   expect parse(each("hits", "hits:1", "hits|c", "hits|c:1")) fails :malformed
-  expect parse(each("hits:1|", "hits:1|C", "hits:1|c ", "hits:1|h")) fails :bad_type
+  expect parse(each("hits:1|", "hits:1|C", "hits:1|c ", "hits:1|hd")) fails :bad_type
   expect parse(each("hits:|c", "hits:one|c", "hits: 1|c", "hits:1:2|c")) fails :bad_value
 }
 
@@ -42,6 +42,12 @@ test "a timing is from 0 to 10^12 ms" {
   expect parse("db:1.5|ms|@0.5").event == :time(1_500_000, full_rate / 2)
   expect parse(each("db:0|ms", "db:1e12|ms")).event is :time(_, _)
   expect parse(each("db:-1|ms", "db:1000000000001|ms", "db:1e20|ms")) fails :bad_value
+}
+
+test "the types h and d are read just as ms is" {
+  kind = each("h", "d")
+  expect parse("db:1.5|{kind}|@0.5") == parse("db:1.5|ms|@0.5")
+  expect parse("db:{each("-1", "1000000000001")}|{kind}") fails :bad_value
 }
 
 test "a rate has to be valid on every type, even where it changes nothing" {

@@ -16,7 +16,7 @@ spec fn means(value: [u8], kind: [u8], rate: Int, event: Event) -> Bool {
     :set_gauge(level) => kind == "g" and not is_signed and amount.written_amount(value) == level
     :move_gauge(change) => kind == "g" and is_signed and amount.written_amount(value) == change
     :time(timing, sampled) =>
-      kind == "ms" and amount.written_amount(value) == timing and sampled == rate
+      kind is "ms" | "h" | "d" and amount.written_amount(value) == timing and sampled == rate
     :member(member) => kind == "s" and 1 <= value.size <= 200 and member == value
   }
 }
@@ -38,7 +38,7 @@ pub spec fn spells(bytes: [u8], input: Line) -> Bool {
 pub spec fn has_fault(bytes: [u8], reason: Rejection) -> Bool {
   colon = bytes.find(':') else return reason == :malformed
   fields = bytes[colon + 1..].parts('|')
-  is_known_type = fields.size >= 2 and fields[1] is "c" | "g" | "ms" | "s"
+  is_known_type = fields.size >= 2 and fields[1] is "c" | "g" | "ms" | "h" | "d" | "s"
   has_rate = fields.size == 3 and fields[2].starts_with("@")
   match reason {
     :malformed => fields.size != 2 and not has_rate

@@ -31,11 +31,17 @@ table Sampling | suffix: Str | events: Int {
   tenth        | "|@0.1"     | 10_000_000
 }
 
+table TimerType | text: Str {
+  milliseconds  | "ms"
+  histogram     | "h"
+  distribution  | "d"
+}
+
 table Junk        | text: Str       | reason: Str {
   no_type         | "a:1"           | "malformed"
   tagged          | "a:1|s|#x"      | "malformed"
   no_name         | ":1|c"          | "bad_name"
-  histogram       | "a:1|h"         | "bad_type"
+  meter           | "a:1|m"         | "bad_type"
   no_number       | "a:x|g"         | "bad_value"
   negative_timing | "a:-1|ms"       | "bad_value"
   zero_rate       | "a:1|c|@0"      | "bad_rate"
@@ -50,7 +56,7 @@ type Sent =
   | set(Name, Value, Sampling)
   | raise(Name, Value, Sampling)
   | lower(Name, Value, Sampling)
-  | time(Name, Value, Sampling)
+  | time(Name, Value, Sampling, TimerType)
   | member(Name, Value, Sampling)
   | junk(Junk)
 
@@ -61,7 +67,7 @@ fn Sent.text(self) -> Text {
     :set(name, value, sampling) => "{name.text}:{value.text}|g{sampling.suffix}"
     :raise(name, value, sampling) => "{name.text}:+{value.text}|g{sampling.suffix}"
     :lower(name, value, sampling) => "{name.text}:-{value.text}|g{sampling.suffix}"
-    :time(name, value, sampling) => "{name.text}:{value.text}|ms{sampling.suffix}"
+    :time(name, value, sampling, kind) => "{name.text}:{value.text}|{kind.text}{sampling.suffix}"
     :member(name, value, sampling) => "{name.text}:{value.text}|s{sampling.suffix}"
     :junk(junk) => junk.text
   }
@@ -141,7 +147,7 @@ fn average(timings: [Int]) -> Int {
 fn timer_line(wanted: Name, lines: [Sent]) -> Text? {
   var count = 0, timings = List<Int>()
   for sent in lines {
-    if sent is :time(name, value, sampling) and name == wanted {
+    if sent is :time(name, value, sampling, _) and name == wanted {
       count += sampling.events
       timings.push(value.millionths)
     }
