@@ -1,0 +1,15 @@
+// Puts a line's tags in the one form that names their series, whatever their order and repeats.
+
+const max_printed_size = 400
+
+// Returns the tags of a list with commas between, as they're printed: once each, in byte order.
+// Returns none if one has a character that could forge a line of a reply, or if they're too long.
+pub fn parse(list: [u8]) -> Text? {
+  if not list.all(byte => '!' <= byte <= '~' and byte != '|') { return none }
+  var tags = list.split(',').filter(tag => not tag.is_empty())
+  tags.sort()
+  tags.dedup()
+  printed = tags.join(",")
+  if printed.size > max_printed_size { return none }
+  printed.into_text()
+}
