@@ -1,0 +1,60 @@
+// The series of one type of metric, kept by name and then by tags. Tags are in their printed form,
+// which is empty for the untagged series.
+
+// The series that share a name. The untagged one is outside the map, so that a line without tags
+// needs only one lookup.
+pub data Family<T> { untagged: T? = none, tagged: Map<Text, T> = Map() }
+
+pub fn Family.size(self) -> Size { Int(@untagged is not none) + @tagged.size }
+
+pub fn Family.get(self, tags: Str) -> edit T? {
+  if not tags.is_empty() { return @tagged.get(tags) }
+  if edit @untagged is some(metric) { metric } else { none }
+}
+
+fn Family.filter_map(self, change: fn(T) -> T?) -> Family<T> {
+  var kept = Family<T> {}
+  if @untagged is some(metric) { kept.untagged = change(metric) }
+  for tags, metric in @tagged {
+    if change(metric) is some(changed) { kept.tagged[tags] = changed }
+  }
+
+  kept
+}
+
+// `size` counts series, and not names.
+pub type Metrics<T: Copy + Owned> {
+  pub readonly families: Map<Text, Family<T>> = Map(),
+  pub readonly size: Size = 0,
+}
+  claim @size == @families.values().sum(family => family.size())
+
+  // No name outlasts its series, so a limit on series also limits names.
+  claim every _, family in @families { family.size() > 0 }
+
+pub fn Metrics.new<T: Copy + Owned>() -> Metrics<T> { Metrics {} }
+
+pub fn Metrics.get(self, name: Str, tags: Str) -> edit T? { (try @families.get(name)).get(tags) }
+
+pub fn Metrics.has(self, name: Str, tags: Str) -> Bool { @get(name, tags) is not none }
+
+pub fn Metrics.put(edit self, name: Str, tags: Str, take metric: T) {
+  edit family = @families.get_or_insert_by(name, () => Family {})
+  @size -= family.size()
+  if tags.is_empty() { family.untagged = metric } else { family.tagged[tags] = metric }
+  @size += family.size()
+}
+
+// Returns the series for which `change` gives a value, with those values. It builds new maps, since
+// a copy would keep the room of the series that are gone, and every name may once have had many.
+pub fn Metrics.filter_map(self, change: fn(T) -> T?) -> Metrics<T> {
+  var families = Map<Text, Family<T>>(), size = 0
+  for name, family in @families {
+    kept = family.filter_map(change)
+    if kept.size() == 0 { continue }
+    size += kept.size()
+    families[name] = kept
+  }
+
+  Metrics { families, size }
+}
