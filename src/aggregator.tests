@@ -1,4 +1,5 @@
 import ./amount { one }
+import ./helpers { untagged }
 
 test "a line on a boundary belongs to the interval that starts there" {
   var state = Aggregator.new(10s)
@@ -10,9 +11,9 @@ test "a line on a boundary belongs to the interval that starts there" {
   second = state.advance(20s) else panic("its time is up")
 
   expect (first.number, first.accepted, first.rejected) == (0, 1, 1)
-  expect first.counters == Map.of_pairs([("early", one)])
+  expect first.counters == untagged([("early", one)])
   expect (second.number, second.accepted, second.rejected) == (1, 1, 0)
-  expect second.counters == Map.of_pairs([("late", one)])
+  expect second.counters == untagged([("late", one)])
 }
 
 test "a long pause loses no line, and doesn't shift the boundaries" {
@@ -32,7 +33,7 @@ test "skipping keeps the gauges, and never passes over a line" {
   state.skip_to(55s)
   next = state.advance(55s) else panic("its time is up")
   expect next.number == 3 and next.accepted + next.rejected == 1
-  expect next.gauges == Map.of_pairs([("depth", interval.Gauge { level: 7 * one, quiet: 1 })])
+  expect next.gauges == untagged([("depth", interval.Gauge { level: 7 * one, quiet: 1 })])
 }
 
 type Kind = c | g | ms | s
@@ -41,14 +42,14 @@ test "damage to one line doesn't touch its neighbors" (kind: Kind, value: [u8], 
   var state = Aggregator.new(10s)
   damaged = concat(["x:", value, "|{kind}|@", rate]).replace("\n", "")
   state.add_datagram(concat(["hits:1|c\n", damaged, "\nhits:2|c"]))
-  expect state.open.counters["hits"] == 3 * one
+  expect state.open.counters.get("hits", "") == 3 * one
   expect state.open.accepted + state.open.rejected == 3
 }
 
 test "a line that's over a limit costs only itself too" {
   var state = Aggregator { length: 10s, open: Interval.new(interval.Quotas { names: 1 }) }
   state.add_datagram("hits:1e20|c\nviews:1|c\nhits:1|c\nhits:-1e20|c\nhits:2|c")
-  expect state.open.counters == Map.of_pairs([("hits", 2 * one)])
+  expect state.open.counters == untagged([("hits", 2 * one)])
   expect (state.open.accepted, state.open.rejected) == (3, 2)
   reasons = Map<Rejection, Int>.of_pairs([(:too_many_names, 1), (:overflow, 1)])
   expect state.current_tally() == Tally { accepted: 3, rejected: 2, reasons }

@@ -42,7 +42,7 @@ test "no interval is lost, repeated or overtaken when printing falls behind" {
   )
 
   intervals = Delivered.all().map(closed => closed.contents)
-  expect intervals.sum(each => each.counters.get("hits") else 0) == i128(2.pow(20) - 1) * one
+  expect intervals.sum(each => each.counters.get("hits", "") else 0) == i128(2.pow(20) - 1) * one
   expect intervals.sum(each => each.accepted) == 20 and intervals.sum(each => each.rejected) == 20
   expect every at in 1..intervals.size { intervals[at - 1].number < intervals[at].number }
 }
@@ -119,7 +119,7 @@ test "a gauge is in just its quiet reports, however many intervals are skipped" 
     }),
   )
 
-  levels = Delivered.all().map(closed => closed.contents.gauges.get("depth")?.level)
+  levels = Delivered.all().map(closed => closed.contents.gauges.get("depth", "")?.level)
   expect levels.size > forget_after + 1
   expect every at, level in levels {
     if at <= forget_after { level == 7 * one } else { level is none }

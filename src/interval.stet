@@ -3,10 +3,12 @@ part interval_terms
 
 import ./amount { Amount, Rate, full_rate, max_amount }
 import ./line { Line, Rejection }
+import ./series { Metrics }
 import ./timer { Timer, Timing }
 
 // The most that one interval holds. Each kind of metric has its own `names`, so gauges, which
-// outlast it, can't crowd out the rest. The other two are totals over all names.
+// outlast it, can't crowd out the rest, and each series takes one. The other two are totals over
+// all series.
 pub data Quotas { names: Size = 50_000, timings: Size = 5_000_000, members: Size = 500_000 }
 
 // How many quiet intervals in a row a gauge is reported in, before it's forgotten.
@@ -15,22 +17,27 @@ pub type QuietLimit = Int where 1 <= it <= 100_000
 // `quiet` is how many intervals in a row have accepted no line for it, including the one it's in.
 pub data Gauge { level: Amount, quiet: Int = 0 }
 
+fn Gauge.carried_over(self, forget_after: QuietLimit?) -> Gauge? {
+  if forget_after is some(limit) and @quiet >= limit { return none }
+  Gauge { level: @level, quiet: @quiet + 1 }
+}
+
 pub type Interval {
   pub readonly quotas: Quotas = Quotas {},
   pub readonly number: Int = 0,
   pub readonly accepted: Int = 0,
   pub readonly rejected: Int = 0,
-  pub readonly counters: Map<Text, Amount> = Map(),
-  pub readonly gauges: Map<Text, Gauge> = Map(),
-  pub readonly timers: Map<Text, Timer> = Map(),
-  pub readonly sets: Map<Text, Set<List<u8>>> = Map(),
+  pub readonly counters: Metrics<Amount> = Metrics.new(),
+  pub readonly gauges: Metrics<Gauge> = Metrics.new(),
+  pub readonly timers: Metrics<Timer> = Metrics.new(),
+  pub readonly sets: Metrics<Set<List<u8>>> = Metrics.new(),
   timing_count: Size = 0,
   member_count: Size = 0,
 }
   claim @counters.size <= @quotas.names and @gauges.size <= @quotas.names
   claim @timers.size <= @quotas.names and @sets.size <= @quotas.names
-  claim @timing_count == @timers.values().sum(entry => entry.timings.size) <= @quotas.timings
-  claim @member_count == @sets.values().sum(members => members.size) <= @quotas.members
+  claim @timing_count == @timers.sum(entry => entry.timings.size) <= @quotas.timings
+  claim @member_count == @sets.sum(members => members.size) <= @quotas.members
 
 pub fn Interval.new(quotas: Quotas = Quotas {}) -> Interval { Interval { quotas } }
 
@@ -38,68 +45,80 @@ pub fn Interval.new(quotas: Quotas = Quotas {}) -> Interval { Interval { quotas 
 pub fn Interval.successor(self, number: Int, forget_after: QuietLimit?) -> Interval {
   claim result.number == number and result.accepted == 0 and result.rejected == 0
   claim result.quotas == @quotas
-  claim result.counters.is_empty() and result.timers.is_empty() and result.sets.is_empty()
+  claim result.counters.families.is_empty() and result.timers.families.is_empty()
+  claim result.sets.families.is_empty()
   claim carries_gauges(self, result, forget_after)
 
   // Whatever the option, a gauge that's in use never loses its level, and no dead one outstays it.
-  claim every name, gauge in @gauges {
-    if gauge.quiet == 0 or forget_after is none { result.gauges.get(name)?.level == gauge.level }
+  claim every name: Text, tags: Text {
+    if @gauges.get(name, tags) is some(gauge) and (gauge.quiet == 0 or forget_after is none) {
+      result.gauges.get(name, tags)?.level == gauge.level
+    }
   }
 
-  claim every _, gauge in result.gauges {
-    if forget_after is some(limit) { gauge.quiet <= limit }
+  claim every name: Text, tags: Text {
+    if result.gauges.get(name, tags) is some(gauge) and forget_after is some(limit) {
+      gauge.quiet <= limit
+    }
   }
 
-  var gauges = copy @gauges
-  if forget_after is some(limit) { gauges.retain((_, gauge) => gauge.quiet < limit) }
-  for _, edit gauge in gauges { gauge.quiet += 1 }
+  gauges = @gauges.filter_map(gauge => gauge.carried_over(forget_after))
   Interval { quotas: @quotas, number, gauges }
 }
 
 pub fn Interval.renumber(edit self, number: Int) { @number = number }
 
-fn Quotas.admits<T>(self, name: Str, metrics: Map<Text, T>) -> Bool {
-  metrics.size < @names or metrics.has(name)
+fn Quotas.admits<T: Copy + Owned>(self, name: Str, tags: Str, metrics: Metrics<T>) -> Bool {
+  metrics.size < @names or metrics.has(name, tags)
 }
 
 fn add_sampled(total: Amount, value: Amount, rate: Rate) -> Amount? {
   Amount.of(total + (try amount.scale(value, rate)))
 }
 
-fn Interval.count(edit self, name: Str, value: Amount, rate: Rate) fails Rejection {
-  if not @quotas.admits(name, @counters) { fail :too_many_names }
-  total = add_sampled(@counters.get(name) else 0, value, rate) else fail :overflow
-  @counters[name] = total
+fn Interval.count(edit self, name: Str, tags: Str, value: Amount, rate: Rate) fails Rejection {
+  if not @quotas.admits(name, tags, @counters) { fail :too_many_names }
+  total = add_sampled(@counters.get(name, tags) else 0, value, rate) else fail :overflow
+  @counters.put(name, tags, total)
 }
 
-fn Interval.set_gauge(edit self, name: Str, level: Amount) fails Rejection {
-  if not @quotas.admits(name, @gauges) { fail :too_many_names }
-  @gauges[name] = Gauge { level }
+fn Interval.set_gauge(edit self, name: Str, tags: Str, level: Amount) fails Rejection {
+  if not @quotas.admits(name, tags, @gauges) { fail :too_many_names }
+  @gauges.put(name, tags, Gauge { level })
 }
 
-fn Interval.move_gauge(edit self, name: Str, change: Amount) fails Rejection {
-  @set_gauge(name, Amount.of((@gauges.get(name)?.level else 0) + change) else fail :overflow)
+fn Interval.move_gauge(edit self, name: Str, tags: Str, change: Amount) fails Rejection {
+  @set_gauge(
+    name,
+    tags,
+    Amount.of((@gauges.get(name, tags)?.level else 0) + change) else fail :overflow,
+  )
 }
 
-fn Interval.time(edit self, name: Str, timing: Timing, rate: Rate) fails Rejection {
-  if not @quotas.admits(name, @timers) { fail :too_many_names }
+fn Interval.time(edit self, name: Str, tags: Str, timing: Timing, rate: Rate) fails Rejection {
+  if not @quotas.admits(name, tags, @timers) { fail :too_many_names }
   if @timing_count >= @quotas.timings { fail :too_many_timings }
-  count = add_sampled(@timers.get(name)?.count else 0, amount.one, rate) else fail :overflow
-  if edit @timers.get(name) is some(entry) {
+  count = add_sampled(@timers.get(name, tags)?.count else 0, amount.one, rate) else fail :overflow
+  if edit @timers.get(name, tags) is some(entry) {
     entry.count = count
     entry.timings.push(timing)
   } else {
-    @timers[name] = Timer { count, timings: [timing] }
+    @timers.put(name, tags, Timer { count, timings: [timing] })
   }
 
   @timing_count += 1
 }
 
-fn Interval.add_member(edit self, name: Str, member: [u8]) fails Rejection {
-  if @sets.get(name) is some(members) and members.has(member) { return }
-  if not @quotas.admits(name, @sets) { fail :too_many_names }
+fn Interval.add_member(edit self, name: Str, tags: Str, member: [u8]) fails Rejection {
+  if @sets.get(name, tags) is some(members) and members.has(member) { return }
+  if not @quotas.admits(name, tags, @sets) { fail :too_many_names }
   if @member_count >= @quotas.members { fail :too_many_members }
-  @sets.get_or_insert(name, Set()).add(member)
+  if edit @sets.get(name, tags) is some(members) {
+    members.add(member)
+  } else {
+    @sets.put(name, tags, Set.of([copy member]))
+  }
+
   @member_count += 1
 }
 
@@ -115,11 +134,11 @@ pub fn Interval.add(edit self, input: Line) fails Rejection {
   claim @number == old @number and @rejected == old @rejected and @quotas == old @quotas
 
   match input.event {
-    :count(value, rate) => @count(input.name, value, rate)
-    :set_gauge(level) => @set_gauge(input.name, level)
-    :move_gauge(change) => @move_gauge(input.name, change)
-    :time(timing, rate) => @time(input.name, timing, rate)
-    :member(member) => @add_member(input.name, member)
+    :count(value, rate) => @count(input.name, input.tags, value, rate)
+    :set_gauge(level) => @set_gauge(input.name, input.tags, level)
+    :move_gauge(change) => @move_gauge(input.name, input.tags, change)
+    :time(timing, rate) => @time(input.name, input.tags, timing, rate)
+    :member(member) => @add_member(input.name, input.tags, member)
   }
 
   @accepted += 1

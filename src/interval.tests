@@ -1,4 +1,5 @@
 import ./amount { one }
+import ./helpers { untagged }
 
 fn interval_of(lines: [Str], quotas: Quotas = Quotas {}) -> Interval {
   var gathered = Interval.new(quotas)
@@ -15,7 +16,7 @@ fn Interval.expect_rejection(edit self, text: Str, expected: Rejection) {
 
 test "a counter totals its scaled values, and starts again empty" {
   gathered = interval_of(["a:1|c", "b:5|c", "a:2|c|@0.1", "a:-0.5|c"])
-  expect gathered.counters == Map.of_pairs([("a", 41 * one / 2), ("b", 5 * one)])
+  expect gathered.counters == untagged([("a", 41 * one / 2), ("b", 5 * one)])
   expect gathered.accepted == 4
   expect gathered.successor(1, none) == Interval { number: 1 }
 }
@@ -25,13 +26,13 @@ test "a line that would overflow a counter is rejected" {
   gathered.expect_rejection(each("high:1|c", "low:-1|c", "new:1e20|c|@0.5"), :overflow)
 }
 
-fn gauges_of(levels: [(Text, Amount)], quiet: Int) -> Map<Text, Gauge> {
-  Map.of(levels, ((name, level)) => (name, Gauge { level, quiet }))
+fn gauges_of(levels: [(Str, Amount)], quiet: Int) -> Metrics<Gauge> {
+  untagged(levels.map(((name, level)) => (name, Gauge { level, quiet })))
 }
 
 test "a gauge is set or moved, and keeps its level" {
   gathered = interval_of(["a:9|g", "a:5|g", "a:+2|g", "a:-0.5|g", "b:-3|g", "a:1|c"])
-  levels: List<(Text, Amount)> = [("a", 13 * one / 2), ("b", -3 * one)]
+  levels: List<(Str, Amount)> = [("a", 13 * one / 2), ("b", -3 * one)]
   expect gathered.gauges == gauges_of(levels, quiet: 0)
   expect gathered.successor(1, none) == Interval { number: 1, gauges: gauges_of(levels, quiet: 1) }
 }
@@ -43,14 +44,14 @@ test "a line that would overflow a gauge is rejected" {
 
 test "a set has each member once, and starts again empty" {
   gathered = interval_of(["a:ann|s", "a:Ann|s", "a:ann|s|@0.1", "b:ann|s", "b:1|s", "b:1.0|s"])
-  expect gathered.sets["a"].size == 2 and gathered.sets["b"].size == 3
+  expect gathered.sets.get("a", "")?.size == 2 and gathered.sets.get("b", "")?.size == 3
   expect gathered.accepted == 6
   expect gathered.successor(1, none) == Interval { number: 1 }
 }
 
 test "a timer keeps each timing, scales only its count, and starts again empty" {
   gathered = interval_of(["db:3|ms", "db:2|ms|@0.1"])
-  expect gathered.timers["db"] == Timer { count: 11 * one, timings: [3_000_000, 2_000_000] }
+  expect gathered.timers.get("db", "") == Timer { count: 11 * one, timings: [3_000_000, 2_000_000] }
   expect gathered.successor(1, none) == Interval { number: 1 }
 }
 
@@ -85,4 +86,16 @@ test "sets share a quota of members, which a repeat doesn't use" {
   gathered.expect_rejection(each("a:y|s", "c:x|s"), :too_many_members)
   var next = gathered.successor(1, none)
   next.add(line.parse("a:y|s"))
+}
+
+test "each series takes a place of its own" {
+  kind = each("c", "g", "ms", "s")
+  lines = ["", "|#x,y", "|#y,x", "|#"].map(tags => "a:1|{kind}{tags}")
+  var gathered = interval_of(lines.map(text => text[..]), Quotas { names: 2 })
+  gathered.expect_rejection(each("a:1|{kind}|#x", "b:1|{kind}|#x,y"), :too_many_names)
+}
+
+test "a member of two series counts twice" {
+  var gathered = interval_of(["a:x|s|#p", "a:x|s|#p", "a:x|s|#q"], Quotas { members: 2 })
+  gathered.expect_rejection(each("a:x|s", "a:x|s|#r", "a:y|s|#p"), :too_many_members)
 }

@@ -1,7 +1,8 @@
-// Reads one StatsD line, `name:value|type` or `name:value|type|@rate`.
+// Reads one StatsD line: `name:value|type`, and then perhaps `|@rate` and `|#tags` in either order.
 part line_terms
 
 import ./amount { Amount, Rate, full_rate }
+import ./tags as tag_list
 import ./timer { Timing }
 
 const max_name_size = 200
@@ -18,6 +19,7 @@ pub type Rejection =
   | too_many_names
   | too_many_timings
   | too_many_members
+  | bad_tags
 
 pub type Event =
   | count(value: Amount, rate: Rate)
@@ -26,7 +28,8 @@ pub type Event =
   | time(timing: Timing, rate: Rate)
   | member([u8])
 
-pub data Line { name: Str, event: Event }
+// `tags` is in the printed form, so it's equal just when two lines have the same tags.
+pub data Line { name: Str, tags: Text = "", event: Event }
 
 // A name has no spaces or control characters, so it can't forge a line of a reader's reply.
 fn parse_name(bytes: [u8]) -> Str? {
@@ -35,9 +38,30 @@ fn parse_name(bytes: [u8]) -> Str? {
   bytes.utf8()
 }
 
-fn parse_rate(field: [u8]) -> Rate fails Rejection {
-  if field.has('|') { fail :malformed }
-  amount.parse_rate(field.strip_prefix("@") else fail :malformed) else fail :bad_rate
+// The fields that may follow the type, without their `@` and `#`.
+data Extras { rate: [u8]? = none, tags: [u8]? = none }
+
+fn split_extras(bytes: [u8]) -> Extras fails Rejection {
+  (first, after_first) = bytes.cut('|')
+  second = after_first else {
+    if first.strip_prefix("@") is some(rate) { return Extras { rate } }
+    return Extras { tags: first.strip_prefix("#") else fail :malformed }
+  }
+
+  if second.has('|') { fail :malformed }
+  (rate, tags) = if first.starts_with("@") { (first, second) } else { (second, first) }
+  Extras {
+    rate: rate.strip_prefix("@") else fail :malformed,
+    tags: tags.strip_prefix("#") else fail :malformed,
+  }
+}
+
+fn parse_rate(field: [u8]?) -> Rate fails Rejection {
+  amount.parse_rate(field else return full_rate) else fail :bad_rate
+}
+
+fn parse_tags(field: [u8]?) -> Text fails Rejection {
+  tag_list.parse(field else return "") else fail :bad_tags
 }
 
 fn parse_amount(value: [u8]) -> Amount fails Rejection { amount.parse(value) else fail :bad_value }
@@ -67,8 +91,9 @@ pub fn parse(bytes: [u8]) -> Line fails Rejection {
 
   (name_field, after_name) = bytes.cut(':')
   (value, after_value) = (after_name else fail :malformed).cut('|')
-  (kind, rate_field) = (after_value else fail :malformed).cut('|')
+  (kind, after_kind) = (after_value else fail :malformed).cut('|')
   name = parse_name(name_field) else fail :bad_name
-  rate = if rate_field is some(field) { parse_rate(field) } else { full_rate }
-  Line { name, event: parse_event(kind, value, rate) }
+  extras = if after_kind is some(rest) { split_extras(rest) } else { Extras {} }
+  event = parse_event(kind, value, parse_rate(extras.rate))
+  Line { name, tags: parse_tags(extras.tags), event }
 }

@@ -19,11 +19,31 @@ test "any other name is rejected" {
   expect parse("{name}:1|c") fails :bad_name
 }
 
-test "only a rate may follow the type" {
+test "only a rate and tags may follow the type" {
   expect parse(each("hits:1|c|@", "hits:1|c|@0", "hits:1|c|@2")) fails :bad_rate
   expect parse(
-    each("hits:1|c|", "hits:1|c|0.1", "hits:1|c|#a:b", "hits:1|c|@1|@1")
+    each("hits:1|c|", "hits:1|c|0.1", "hits:1|c|c:abc", "hits:1|c|@1|@1")
   ) fails :malformed
+  expect parse(
+    "hits:1|c|{each("#a|#b", "#|#", "#a|", "|#a", "#a|c:abc", "@1|#a|@1", "#a|@1|#a", "#a|@1|")}"
+  ) fails :malformed
+}
+
+test "a rate and tags may come in either order" {
+  expected = Line { name: "hits", tags: "a,b:1", event: :count(one, full_rate / 2) }
+  expect parse("hits:1|c|{each("@0.5|#b:1,a", "#a,b:1|@0.5")}") == expected
+  expect parse("hits:1|c|{each("#", "#,", "#|@1")}") == parse("hits:1|c")
+  expect parse("hits:1|c|#@0.5")
+    == Line { name: "hits", tags: "@0.5", event: :count(one, full_rate) }
+}
+
+test "a line is rejected for its tags only if the rest of it is good" {
+  expect parse("{each("a:1|c", "a:1|g", "a:1|ms", "a:1|h", "a:1|s|@1")}|#x y") fails :bad_tags
+  expect parse("a:1|c|#x y|#z") fails :malformed
+  expect parse("a b:1|c|#x y") fails :bad_name
+  expect parse("a:1|q|#x y") fails :bad_type
+  expect parse("a:x|c|#x y") fails :bad_value
+  expect parse("a:1|c|#x y|@2") fails :bad_rate
 }
 
 test "a sign moves a gauge, and a bare number sets it" {
@@ -54,5 +74,5 @@ test "a rate has to be valid on every type, even where it changes nothing" {
   start = each("hits:1|c", "depth:4|g", "depth:+4|g", "db:1|ms", "users:ann|s")
   expect parse("{start}|@0.5") succeeds
   expect parse("{start}|@{each("", "0", "2", "-0.5", "x")}") fails :bad_rate
-  expect parse("{start}|{each("", "0.5", "#a:b", "@1|#a:b")}") fails :malformed
+  expect parse("{start}|{each("", "0.5", "a:b", "@1|a:b")}") fails :malformed
 }

@@ -21,17 +21,42 @@ spec fn means(value: [u8], kind: [u8], rate: Int, event: Event) -> Bool {
   }
 }
 
-// Whether the bytes are `NAME:VALUE|TYPE` or `NAME:VALUE|TYPE|@RATE`, and stand for this line.
+// Whether the fields are VALUE and TYPE, and then at most one rate and one list of tags.
+spec fn is_well_formed(fields: [[u8]]) -> Bool {
+  match fields {
+    [_, _] => true
+    [_, _, only] => only.starts_with("@") or only.starts_with("#")
+    [_, _, first, second] => first.starts_with("@") and second.starts_with("#")
+      or first.starts_with("#") and second.starts_with("@")
+    else => false
+  }
+}
+
+// What follows this mark, in the field after the type that starts with it.
+spec fn marked(fields: [[u8]], mark: u8) -> [u8]? {
+  if fields.size > 2 and fields[2].first() == mark { return fields[2][1..] }
+  if fields.size > 3 and fields[3].first() == mark { return fields[3][1..] }
+  none
+}
+
+spec fn rate_in(fields: [[u8]]) -> Int? {
+  if marked(fields, '@') is some(rate) { amount.written_rate(rate) } else { full_rate }
+}
+
+// Whether the bytes are `NAME:VALUE|TYPE`, perhaps with `|@RATE` and `|#TAGS`, and stand for this
+// line.
 pub spec fn spells(bytes: [u8], input: Line) -> Bool {
   name = input.name.bytes
   if not is_name(name) or not bytes.starts_with(name + [':']) { return false }
-  match bytes[name.size + 1..].parts('|') {
-    [value, kind] => means(value, kind, full_rate, input.event)
-    [value, kind, last] => last.starts_with("@")
-      and amount.written_rate(last[1..]) is some(rate)
-      and means(value, kind, rate, input.event)
-    else => false
-  }
+  fields = bytes[name.size + 1..].parts('|')
+  is_well_formed(fields)
+    and rate_in(fields) is some(rate)
+    and means(fields[0], fields[1], rate, input.event)
+    and if marked(fields, '#') is some(list) {
+      tag_list.prints_as(list, input.tags.bytes)
+    } else {
+      input.tags.is_empty()
+    }
 }
 
 // Whether the line has the fault that this reason names. It may have others too.
@@ -39,14 +64,16 @@ pub spec fn has_fault(bytes: [u8], reason: Rejection) -> Bool {
   colon = bytes.find(':') else return reason == :malformed
   fields = bytes[colon + 1..].parts('|')
   is_known_type = fields.size >= 2 and fields[1] is "c" | "g" | "ms" | "h" | "d" | "s"
-  has_rate = fields.size == 3 and fields[2].starts_with("@")
   match reason {
-    :malformed => fields.size != 2 and not has_rate
+    :malformed => not is_well_formed(fields)
     :bad_name => not is_name(bytes[..colon])
     :bad_type => fields.size >= 2 and not is_known_type
     :bad_value => is_known_type
       and every event: Event { not means(fields[0], fields[1], full_rate, event) }
-    :bad_rate => has_rate and amount.written_rate(fields[2][1..]) is none
+    :bad_rate => is_well_formed(fields) and rate_in(fields) is none
+    :bad_tags => is_well_formed(fields)
+      and marked(fields, '#') is some(list)
+      and every printed: Text { not tag_list.prints_as(list, printed.bytes) }
     :overflow | :too_many_names | :too_many_timings | :too_many_members => false
   }
 }

@@ -150,6 +150,43 @@ test "a timer ranks its timings" {
   })
 }
 
+// The lines of the latest report, without its heading.
+fn latest_metrics() -> List<Text> {
+  lines = undated(ask("recent"))
+  copy lines[1..lines.size - 1]
+}
+
+test "each series of a gauge has its own level, and is forgotten by itself" {
+  with_server("--forget-after 1", () => {
+    fire("depth:7|g|#q:mail,env:prod\ndepth:2|g")
+    wait(10s)
+    fire("depth:+1|g|#env:prod,q:mail\ndepth:+1|g|#q:sms")
+    wait(10s)
+    tagged: List<Text> = ["gauge depth|#env:prod,q:mail 8", "gauge depth|#q:sms 1"]
+    expect latest_metrics() == ["gauge depth 2"] + tagged
+    wait(10s)
+    expect latest_metrics() == tagged
+    wait(10s)
+    expect latest_metrics().is_empty()
+  })
+}
+
+test "a name's series stay together, in byte order of their printed tags" {
+  with_server(() => {
+    fire("a~:1|g\na!:2|g|#x\na:3|g|#x,y\na:4|g|#x!\na:5|g|#x\na:6|g|#x-\na:7|g")
+    wait(10s)
+    expect latest_metrics() == [
+      "gauge a 7",
+      "gauge a|#x 5",
+      "gauge a|#x! 4",
+      "gauge a|#x,y 3",
+      "gauge a|#x- 6",
+      "gauge a!|#x 2",
+      "gauge a~ 1",
+    ]
+  })
+}
+
 test "the options set the length of an interval, and how many are kept" {
   with_server("--interval 2s --keep 2", () => {
     wait(9s)
@@ -363,6 +400,7 @@ test "the tally has each line of a partly bad datagram" {
       rejected too_many_names 0
       rejected too_many_timings 0
       rejected too_many_members 0
+      rejected bad_tags 0
       end
 
       """

@@ -39,7 +39,7 @@ table TimerType | text: Str {
 
 table Junk        | text: Str       | reason: Str {
   no_type         | "a:1"           | "malformed"
-  tagged          | "a:1|s|#x"      | "malformed"
+  tagged_twice    | "a:1|s|#x|#x"   | "malformed"
   no_name         | ":1|c"          | "bad_name"
   meter           | "a:1|m"         | "bad_type"
   no_number       | "a:x|g"         | "bad_value"
@@ -47,6 +47,7 @@ table Junk        | text: Str       | reason: Str {
   zero_rate       | "a:1|c|@0"      | "bad_rate"
   high_gauge_rate | "a:1|g|@2"      | "bad_rate"
   high_set_rate   | "a:1|s|@2"      | "bad_rate"
+  spaced_tag      | "a:1|c|#x y"    | "bad_tags"
   too_large       | "a:1e20|c|@0.5" | "overflow"
 }
 
@@ -188,7 +189,7 @@ fn expected_tally(lines: [Sent]) -> List<Text> {
   }
 
   for quota in ["names", "timings", "members"] { reply.push("rejected too_many_{quota} 0") }
-  reply + ["end"]
+  reply + ["rejected bad_tags {reasons.count(each => each == "bad_tags")}", "end"]
 }
 
 type Datagram = List<Sent>

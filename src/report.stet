@@ -2,6 +2,7 @@
 import time
 import ./amount
 import ./interval { Interval }
+import ./series { Family, Metrics }
 import ./timer { Timer }
 
 // An interval that has ended, with the dates that it covers.
@@ -24,12 +25,26 @@ fn describe_timer(entry: Timer) -> Text {
   text
 }
 
-// Adds a line for each metric, in order of name.
-fn add_metrics<T>(edit text: Text, kind: Str, metrics: Map<Text, T>, describe: fn(T) -> Text) {
-  var lines = List<Text>()
-  for name, metric in metrics { lines.push("{kind} {name} {describe(metric)}\n") }
-  lines.sort()
-  for each in lines { text.add(each) }
+fn each_in_order<T>(entries: Map<Text, T>, visit: fn(Str, T)) {
+  var positions = List.filled_by(entries.size, at => at)
+  positions.sort_by(at => entries.key_at(at)[..])
+  for at in positions { visit(entries.key_at(at), entries.value_at(at)) }
+}
+
+// Adds a line for each series, in order of name and then of tags.
+fn add_metrics<T: Copy + Owned>(
+  edit text: Text,
+  kind: Str,
+  metrics: Metrics<T>,
+  describe: fn(T) -> Text,
+) {
+  each_in_order(metrics.families, (name, family) => {
+    if family.untagged is some(metric) { text.add("{kind} {name} {describe(metric)}\n") }
+    each_in_order(
+      family.tagged,
+      (tags, metric) => text.add("{kind} {name}|#{tags} {describe(metric)}\n"),
+    )
+  })
 }
 
 pub fn render(closed: Closed) -> Text {

@@ -3,13 +3,17 @@
 
 // The series that share a name. The untagged one is outside the map, so that a line without tags
 // needs only one lookup.
-pub data Family<T> { untagged: T? = none, tagged: Map<Text, T> = Map() }
+pub data Family<T: Copy> { untagged: T? = none, tagged: Map<Text, T> = Map() }
 
 pub fn Family.size(self) -> Size { Int(@untagged is not none) + @tagged.size }
 
 pub fn Family.get(self, tags: Str) -> edit T? {
   if not tags.is_empty() { return @tagged.get(tags) }
   if edit @untagged is some(metric) { metric } else { none }
+}
+
+pub spec fn Family.sum(self, measure: fn(T) -> Int) -> Int {
+  (if @untagged is some(metric) { measure(metric) } else { 0 }) + @tagged.values().sum(measure)
 }
 
 fn Family.filter_map(self, change: fn(T) -> T?) -> Family<T> {
@@ -37,6 +41,10 @@ pub fn Metrics.new<T: Copy + Owned>() -> Metrics<T> { Metrics {} }
 pub fn Metrics.get(self, name: Str, tags: Str) -> edit T? { (try @families.get(name)).get(tags) }
 
 pub fn Metrics.has(self, name: Str, tags: Str) -> Bool { @get(name, tags) is not none }
+
+pub spec fn Metrics.sum(self, measure: fn(T) -> Int) -> Int {
+  @families.values().sum(family => family.sum(measure))
+}
 
 pub fn Metrics.put(edit self, name: Str, tags: Str, take metric: T) {
   edit family = @families.get_or_insert_by(name, () => Family {})

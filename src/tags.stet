@@ -1,4 +1,5 @@
 // Puts a line's tags in the one form that names their series, whatever their order and repeats.
+part tags_terms
 
 const max_printed_size = 400
 
