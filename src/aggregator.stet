@@ -40,7 +40,7 @@ pub fn Aggregator.new(length: Length, forget_after: QuietLimit? = none) -> Aggre
     and identical(result.open, Interval.new())
     and result.tally == Tally {}
   claim result.open.quotas
-    == interval.Quotas { names: 50_000, timings: 5_000_000, members: 500_000 }
+    == interval.Quotas { names: 50_000, timings: 5_000_000, members: 500_000, tagged: 10_000 }
 
   Aggregator { length, forget_after }
 }

@@ -20,6 +20,7 @@ spec fn Tally.good_lines(self) -> Int {
     + @under(:too_many_names)
     + @under(:too_many_timings)
     + @under(:too_many_members)
+    + @under(:too_many_series)
 }
 
 spec fn is_accepted(input: Line, before: Aggregator, after: Aggregator) -> Bool {

@@ -7,9 +7,13 @@ import ./series { Metrics }
 import ./timer { Timer, Timing }
 
 // The most that one interval holds. Each kind of metric has its own `names`, so gauges, which
-// outlast it, can't crowd out the rest, and each series takes one. The other two are totals over
-// all series.
-pub data Quotas { names: Size = 50_000, timings: Size = 5_000_000, members: Size = 500_000 }
+// outlast it, can't crowd out the rest.
+pub data Quotas {
+  names: Size = 50_000,       // series of one kind, tagged or not
+  timings: Size = 5_000_000,  // over all series
+  members: Size = 500_000,    // over all series
+  tagged: Size = 10_000,      // tagged series of one kind and name
+}
 
 // How many quiet intervals in a row a gauge is reported in, before it's forgotten.
 pub type QuietLimit = Int where 1 <= it <= 100_000
@@ -34,8 +38,8 @@ pub type Interval {
   timing_count: Size = 0,
   member_count: Size = 0,
 }
-  claim @counters.size <= @quotas.names and @gauges.size <= @quotas.names
-  claim @timers.size <= @quotas.names and @sets.size <= @quotas.names
+  claim @quotas.hold_for(@counters) and @quotas.hold_for(@gauges)
+  claim @quotas.hold_for(@timers) and @quotas.hold_for(@sets)
   claim @timing_count == @timers.sum(entry => entry.timings.size) <= @quotas.timings
   claim @member_count == @sets.sum(members => members.size) <= @quotas.members
 
@@ -68,8 +72,12 @@ pub fn Interval.successor(self, number: Int, forget_after: QuietLimit?) -> Inter
 
 pub fn Interval.renumber(edit self, number: Int) { @number = number }
 
-fn Quotas.admits<T: Copy + Owned>(self, name: Str, tags: Str, metrics: Metrics<T>) -> Bool {
-  metrics.size < @names or metrics.has(name, tags)
+// Fails unless the series has a place, or can be given one.
+fn Quotas.admit<T: Copy + Owned>(self, name: Str, tags: Str, metrics: Metrics<T>) fails Rejection {
+  is_name_full = not tags.is_empty() and metrics.tagged_count(name) >= @tagged
+  if (is_name_full or metrics.size >= @names) and not metrics.has(name, tags) {
+    fail if is_name_full { :too_many_series } else { :too_many_names }
+  }
 }
 
 fn add_sampled(total: Amount, value: Amount, rate: Rate) -> Amount? {
@@ -77,13 +85,13 @@ fn add_sampled(total: Amount, value: Amount, rate: Rate) -> Amount? {
 }
 
 fn Interval.count(edit self, name: Str, tags: Str, value: Amount, rate: Rate) fails Rejection {
-  if not @quotas.admits(name, tags, @counters) { fail :too_many_names }
+  @quotas.admit(name, tags, @counters)
   total = add_sampled(@counters.get(name, tags) else 0, value, rate) else fail :overflow
   @counters.put(name, tags, total)
 }
 
 fn Interval.set_gauge(edit self, name: Str, tags: Str, level: Amount) fails Rejection {
-  if not @quotas.admits(name, tags, @gauges) { fail :too_many_names }
+  @quotas.admit(name, tags, @gauges)
   @gauges.put(name, tags, Gauge { level })
 }
 
@@ -96,7 +104,7 @@ fn Interval.move_gauge(edit self, name: Str, tags: Str, change: Amount) fails Re
 }
 
 fn Interval.time(edit self, name: Str, tags: Str, timing: Timing, rate: Rate) fails Rejection {
-  if not @quotas.admits(name, tags, @timers) { fail :too_many_names }
+  @quotas.admit(name, tags, @timers)
   if @timing_count >= @quotas.timings { fail :too_many_timings }
   count = add_sampled(@timers.get(name, tags)?.count else 0, amount.one, rate) else fail :overflow
   if edit @timers.get(name, tags) is some(entry) {
@@ -111,7 +119,7 @@ fn Interval.time(edit self, name: Str, tags: Str, timing: Timing, rate: Rate) fa
 
 fn Interval.add_member(edit self, name: Str, tags: Str, member: [u8]) fails Rejection {
   if @sets.get(name, tags) is some(members) and members.has(member) { return }
-  if not @quotas.admits(name, tags, @sets) { fail :too_many_names }
+  @quotas.admit(name, tags, @sets)
   if @member_count >= @quotas.members { fail :too_many_members }
   if edit @sets.get(name, tags) is some(members) {
     members.add(member)

@@ -99,3 +99,34 @@ test "a member of two series counts twice" {
   var gathered = interval_of(["a:x|s|#p", "a:x|s|#p", "a:x|s|#q"], Quotas { members: 2 })
   gathered.expect_rejection(each("a:x|s", "a:x|s|#r", "a:y|s|#p"), :too_many_members)
 }
+
+test "a name has a quota of tagged series of each kind, and its other lines still count" {
+  var gathered = interval_of([], Quotas { tagged: 2 })
+  for kind in ["c", "g", "ms", "s"] {
+    for tags in ["", "x", "y", "x", ""] { gathered.add(line.parse("a:1|{kind}|#{tags}")) }
+    gathered.expect_rejection("a:{each("1", "+1")}|{kind}|#x,y", :too_many_series)
+    for tags in ["x,y", "z", ""] { gathered.add(line.parse("b:1|{kind}|#{tags}")) }
+  }
+}
+
+test "a gauge that's carried over uses its name's quota until it's forgotten" {
+  var next = interval_of(["a:1|g|#x", "a:1|g|#y"], Quotas { tagged: 2 }).successor(1, 1)
+  next.add(line.parse("a:1|g|#x"))
+  next.expect_rejection("a:1|g|#z", :too_many_series)
+  var last = next.successor(2, 1)
+  last.add(line.parse("a:1|g|#z"))
+  last.expect_rejection("a:1|g|#y", :too_many_series)
+}
+
+test "a line that's over both quotas of series is blamed on its name's" {
+  var gathered = interval_of(["a:1|c|#x"], Quotas { names: 1, tagged: 1 })
+  gathered.expect_rejection("a:1|c|#y", :too_many_series)
+  gathered.expect_rejection(each("a:1|c", "b:1|c|#y"), :too_many_names)
+}
+
+test "a line that's rejected for another reason takes no place" {
+  var gathered = interval_of([], Quotas { timings: 0, members: 0 })
+  gathered.expect_rejection("a:1e20|c|@0.5|#x", :overflow)
+  gathered.expect_rejection("a:1|ms|#x", :too_many_timings)
+  gathered.expect_rejection("a:1|s|#x", :too_many_members)
+}

@@ -67,21 +67,50 @@ spec fn fits(total: Int, value: Int, rate: Int) -> Bool {
     and -max_amount * rate <= total * rate + value * full_rate <= max_amount * rate
 }
 
+spec fn Quotas.hold_for<T: Copy + Owned>(self, metrics: Metrics<T>) -> Bool {
+  metrics.size <= @names and every _, family in metrics.families { family.tagged.size <= @tagged }
+}
+
+// Whether the line would make a tagged series of a name that has all that it may.
+spec fn Quotas.is_runaway<T: Copy + Owned>(self, input: Line, metrics: Metrics<T>) -> Bool {
+  input.tags != "" and (metrics.families.get(input.name)?.tagged.size else 0) == @tagged
+}
+
+// Whether the line's series has a place already, or there's one for it.
+spec fn Quotas.have_place<T: Copy + Owned>(self, input: Line, metrics: Metrics<T>) -> Bool {
+  metrics.has(input.name, input.tags) or metrics.size < @names and not @is_runaway(input, metrics)
+}
+
+// Whether the line's series is new, and this is the reason that there's no place for it.
+spec fn Quotas.deny<T: Copy + Owned>(
+  self,
+  input: Line,
+  metrics: Metrics<T>,
+  reason: Rejection,
+) -> Bool {
+  not metrics.has(input.name, input.tags)
+    and if @is_runaway(input, metrics) {
+      reason == :too_many_series
+    } else {
+      reason == :too_many_names and metrics.size == @names
+    }
+}
+
 // Whether the line is within the quotas, and overflows nothing.
 pub spec fn Interval.has_room_for(self, input: Line) -> Bool {
   name = input.name
   tags = input.tags
   match input.event {
-    :count(value, rate) => (@counters.has(name, tags) or @counters.size < @quotas.names)
-      and fits(@counters.get(name, tags) else 0, value, rate)
-    :set_gauge(_) => @gauges.has(name, tags) or @gauges.size < @quotas.names
-    :move_gauge(change) => (@gauges.has(name, tags) or @gauges.size < @quotas.names)
+    :count(value, rate) =>
+      @quotas.have_place(input, @counters) and fits(@counters.get(name, tags) else 0, value, rate)
+    :set_gauge(_) => @quotas.have_place(input, @gauges)
+    :move_gauge(change) => @quotas.have_place(input, @gauges)
       and -max_amount <= (@gauges.get(name, tags)?.level else 0) + change <= max_amount
-    :time(_, rate) => (@timers.has(name, tags) or @timers.size < @quotas.names)
+    :time(_, rate) => @quotas.have_place(input, @timers)
       and @timing_count < @quotas.timings
       and fits(@timers.get(name, tags)?.count else 0, amount.one, rate)
     :member(member) => @has_member(name, tags, member)
-      or (@sets.has(name, tags) or @sets.size < @quotas.names) and @member_count < @quotas.members
+      or @quotas.have_place(input, @sets) and @member_count < @quotas.members
   }
 }
 
@@ -90,12 +119,11 @@ pub spec fn Interval.would_exceed(self, input: Line, reason: Rejection) -> Bool 
   name = input.name
   tags = input.tags
   match (reason, input.event) {
-    (:too_many_names, :count(_, _)) =>
-      not @counters.has(name, tags) and @counters.size == @quotas.names
-    (:too_many_names, :set_gauge(_) | :move_gauge(_)) =>
-      not @gauges.has(name, tags) and @gauges.size == @quotas.names
-    (:too_many_names, :time(_, _)) => not @timers.has(name, tags) and @timers.size == @quotas.names
-    (:too_many_names, :member(_)) => not @sets.has(name, tags) and @sets.size == @quotas.names
+    (:too_many_names | :too_many_series, :count(_, _)) => @quotas.deny(input, @counters, reason)
+    (:too_many_names | :too_many_series, :set_gauge(_) | :move_gauge(_)) =>
+      @quotas.deny(input, @gauges, reason)
+    (:too_many_names | :too_many_series, :time(_, _)) => @quotas.deny(input, @timers, reason)
+    (:too_many_names | :too_many_series, :member(_)) => @quotas.deny(input, @sets, reason)
     (:too_many_timings, :time(_, _)) => @timing_count == @quotas.timings
     (:too_many_members, :member(member)) =>
       not @has_member(name, tags, member) and @member_count == @quotas.members

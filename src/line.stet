@@ -20,6 +20,7 @@ pub type Rejection =
   | too_many_timings
   | too_many_members
   | bad_tags
+  | too_many_series
 
 pub type Event =
   | count(value: Amount, rate: Rate)

@@ -74,6 +74,6 @@ pub spec fn has_fault(bytes: [u8], reason: Rejection) -> Bool {
     :bad_tags => is_well_formed(fields)
       and marked(fields, '#') is some(list)
       and every printed: Text { not tag_list.prints_as(list, printed.bytes) }
-    :overflow | :too_many_names | :too_many_timings | :too_many_members => false
+    :overflow | :too_many_names | :too_many_timings | :too_many_members | :too_many_series => false
   }
 }

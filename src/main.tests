@@ -401,6 +401,7 @@ test "the tally has each line of a partly bad datagram" {
       rejected too_many_timings 0
       rejected too_many_members 0
       rejected bad_tags 0
+      rejected too_many_series 0
       end
 
       """

@@ -189,7 +189,8 @@ fn expected_tally(lines: [Sent]) -> List<Text> {
   }
 
   for quota in ["names", "timings", "members"] { reply.push("rejected too_many_{quota} 0") }
-  reply + ["rejected bad_tags {reasons.count(each => each == "bad_tags")}", "end"]
+  reply.push("rejected bad_tags {reasons.count(each => each == "bad_tags")}")
+  reply + ["rejected too_many_series 0", "end"]
 }
 
 type Datagram = List<Sent>

@@ -42,6 +42,8 @@ pub fn Metrics.get(self, name: Str, tags: Str) -> edit T? { (try @families.get(n
 
 pub fn Metrics.has(self, name: Str, tags: Str) -> Bool { @get(name, tags) is not none }
 
+pub fn Metrics.tagged_count(self, name: Str) -> Size { @families.get(name)?.tagged.size else 0 }
+
 pub spec fn Metrics.sum(self, measure: fn(T) -> Int) -> Int {
   @families.values().sum(family => family.sum(measure))
 }

@@ -123,11 +123,12 @@ def main():
         assert server.stdout.readline().startswith(b"listening"), "the server didn't start"
         reader = Reader()
         send_all(datagrams, reader)
-        assert list(reader.ask("rejected"))[-4:] == [
+        assert list(reader.ask("rejected"))[-5:] == [
             "rejected too_many_names 2",
             "rejected too_many_timings 1",
             "rejected too_many_members 1",
             "rejected bad_tags 0",
+            "rejected too_many_series 0",
         ]
         check_report(wait_for_report(reader, server.pid))
 
