@@ -10,6 +10,10 @@ pub const max_amount: i128 = 100_000_000_000_000_000_000 * one  // 10^20 holds a
 // A number, in millionths.
 pub type Amount = i128 where -max_amount <= it <= max_amount
 
+// Amounts added up, in millionths. There's room for far more of them than a name can have series.
+pub type Sum = i128 where -max_sum <= it <= max_sum
+const max_sum = max_amount * 1_000_000_000_000
+
 // The fraction of events that were sampled, in parts of `full_rate`.
 pub type Rate = i128 where 1 <= it <= full_rate
 pub const full_rate: i128 = 1_000_000_000_000_000_000
@@ -97,8 +101,8 @@ pub proof fn one_in_n_is_exact(estimate: Amount, value: Amount, rate: Rate, n: S
 }
 
 // Writes a plain decimal, with no trailing zeros.
-pub fn text(value: Amount) -> Text {
-  claim written_amount(result.bytes) == value
+pub fn text(value: Sum) -> Text {
+  claim written_number(result.bytes) == value
 
   sign = if value < 0 { "-" } else { "" }
   whole = value.abs() / one

@@ -66,31 +66,31 @@ proof fn digits_join(a: [u8], b: [u8]) {
 proof fn sign_reads_back(sign: [u8], mantissa: [u8], magnitude: Int) {
   require sign == "" or sign == "-"
   require mantissa.size > 0 and every byte in mantissa { byte is '0'..='9' | '.' }
-  require mantissa_value(mantissa, 6) == magnitude and 0 <= magnitude <= pow10(26)
-  claim written_amount(sign + mantissa) == if sign == "-" { -magnitude } else { magnitude }
+  require mantissa_value(mantissa, 6) == magnitude and magnitude >= 0
+  claim written_number(sign + mantissa) == if sign == "-" { -magnitude } else { magnitude }
 }
 
 proof fn whole_reads_back(sign: [u8], whole: Int) {
-  require sign == "" or sign == "-", 0 <= whole <= pow10(20)
-  claim written_amount(sign + decimal(whole)) == (if sign == "-" { -whole } else { whole }) * one
+  require sign == "" or sign == "-", whole >= 0
+  claim written_number(sign + decimal(whole)) == (if sign == "-" { -whole } else { whole }) * one
 
   decimal_back(whole)
   sign_reads_back(sign, decimal(whole), whole * one)
 }
 
 proof fn fraction_reads_back(sign: [u8], whole: Int, fraction: Int, places: Int) {
-  require sign == "" or sign == "-", 0 <= whole < pow10(20)
+  require sign == "" or sign == "-", whole >= 0
   require 1 <= places <= 6 and 0 <= fraction < pow10(places)
 
   spec magnitude = whole * one + fraction * pow10(6 - places)
   spec mantissa = decimal(whole) + ['.'] + zero_padded(fraction, places)
-  claim written_amount(sign + mantissa) == if sign == "-" { -magnitude } else { magnitude }
+  claim written_number(sign + mantissa) == if sign == "-" { -magnitude } else { magnitude }
 
   number_reads_back(fraction, places)
   prove zero_padded(fraction, places).size == places by { cases places }
   digits_join(decimal(whole), zero_padded(fraction, places))
   prove mantissa_value(mantissa, 6) == (whole * pow10(places) + fraction) * pow10(6 - places)
-  prove (whole * pow10(places) + fraction) * pow10(6 - places) == magnitude <= pow10(26)
+  prove (whole * pow10(places) + fraction) * pow10(6 - places) == magnitude
 
   // The digits have the right value, so all that's left is the sign.
   sign_reads_back(sign, mantissa, magnitude)

@@ -30,12 +30,18 @@ spec fn within(exact: Int?, low: Int, high: Int) -> Int? {
   if exact is some(number) and low <= number <= high { number } else { none }
 }
 
-// The value of a number that may have a sign, in millionths, if it's within ±10^20.
-pub spec fn written_amount(bytes: [u8]) -> Int? {
+// The value of a number that may have a sign, in millionths.
+pub spec fn written_number(bytes: [u8]) -> Int? {
   opaque
   unsigned = if bytes.starts_with("-") or bytes.starts_with("+") { bytes[1..] } else { bytes }
-  magnitude = try within(magnitude_of(unsigned, 6), 0, pow10(26))
+  magnitude = try magnitude_of(unsigned, 6)
   if bytes.starts_with("-") { -magnitude } else { magnitude }
+}
+
+// The same, if it's within ±10^20.
+pub spec fn written_amount(bytes: [u8]) -> Int? {
+  opaque
+  within(written_number(bytes), -pow10(26), pow10(26))
 }
 
 // The value of a rate, to 18 places, if it's over 0 and at most 1.

@@ -1,9 +1,10 @@
 // Writes a closed interval as the lines that readers get.
 import time
-import ./amount
+import ./amount { Sum }
 import ./interval { Interval }
 import ./series { Family, Metrics }
-import ./timer { Timer }
+import ./timer { Timing }
+import ./totals
 
 // An interval that has ended, with the dates that it covers.
 pub data Closed { contents: Interval, start: Moment, end: Moment }
@@ -15,9 +16,11 @@ fn add_heading(edit text: Text, closed: Closed) {
   text.add(" accepted={contents.accepted} rejected={contents.rejected}\n")
 }
 
-fn describe_timer(entry: Timer) -> Text {
-  summary = timer.summarize(entry.timings)
-  var text = "count={amount.text(entry.count)} samples={entry.timings.size}"
+fn describe_timer(count: Sum, timings: [Timing]) -> Text {
+  require not timings.is_empty()
+
+  summary = timer.summarize(timings)
+  var text = "count={amount.text(count)} samples={timings.size}"
   text.add(" min={amount.text(summary.min)} p50={amount.text(summary.p50)}")
   text.add(" p90={amount.text(summary.p90)} p95={amount.text(summary.p95)}")
   text.add(" p99={amount.text(summary.p99)} max={amount.text(summary.max)}")
@@ -31,12 +34,14 @@ fn each_in_order<T>(entries: Map<Text, T>, visit: fn(Str, T)) {
   for at in positions { visit(entries.key_at(at), entries.value_at(at)) }
 }
 
-// Adds a line for each series, in order of name and then of tags.
+// Adds a line for each series, in order of name and then of tags. A name that has a tagged
+// series ends with its total, if its kind has one.
 fn add_metrics<T: Copy + Owned>(
   edit text: Text,
   kind: Str,
   metrics: Metrics<T>,
   describe: fn(T) -> Text,
+  describe_total: fn(Family<T>) -> Text?,
 ) {
   each_in_order(metrics.families, (name, family) => {
     if family.untagged is some(metric) { text.add("{kind} {name} {describe(metric)}\n") }
@@ -44,6 +49,10 @@ fn add_metrics<T: Copy + Owned>(
       family.tagged,
       (tags, metric) => text.add("{kind} {name}|#{tags} {describe(metric)}\n"),
     )
+
+    if not family.tagged.is_empty() and describe_total(family) is some(total) {
+      text.add("{kind} {name}|* {total}\n")
+    }
   })
 }
 
@@ -51,9 +60,27 @@ pub fn render(closed: Closed) -> Text {
   contents = closed.contents
   var text = ""
   add_heading(edit text, closed)
-  add_metrics(edit text, "counter", contents.counters, total => amount.text(total))
-  add_metrics(edit text, "gauge", contents.gauges, gauge => amount.text(gauge.level))
-  add_metrics(edit text, "timer", contents.timers, describe_timer)
-  add_metrics(edit text, "set", contents.sets, members => "{members.size}")
+  add_metrics(
+    edit text,
+    "counter",
+    contents.counters,
+    count => amount.text(count),
+    family => amount.text(totals.counter_total(family)),
+  )
+  add_metrics(edit text, "gauge", contents.gauges, gauge => amount.text(gauge.level), _ => none)
+  add_metrics(
+    edit text,
+    "timer",
+    contents.timers,
+    entry => describe_timer(entry.count, entry.timings),
+    family => describe_timer(totals.timer_count(family), totals.all_timings(family)),
+  )
+  add_metrics(
+    edit text,
+    "set",
+    contents.sets,
+    members => "{members.size}",
+    family => "{totals.all_members(family).size}",
+  )
   text
 }

@@ -1,0 +1,36 @@
+// What all of a name's series come to. A total is only worked out for a report, so it uses no quota
+// and can't reject a line.
+import ./amount { Amount, Sum }
+import ./series { Family }
+import ./timer { Timer, Timing }
+
+fn add_up<T: Copy>(family: Family<T>, measure: fn(T) -> Amount) -> Sum {
+  var total: Sum = if family.untagged is some(metric) { measure(metric) } else { 0 }
+  for _, metric in family.tagged { total += measure(metric) }
+  total
+}
+
+pub fn counter_total(family: Family<Amount>) -> Sum { add_up(family, count => count) }
+
+pub fn timer_count(family: Family<Timer>) -> Sum { add_up(family, entry => entry.count) }
+
+pub fn all_timings(family: Family<Timer>) -> List<Timing> {
+  var timings = List<Timing>()
+  if family.untagged is some(entry) { timings.extend(entry.timings) }
+  for _, entry in family.tagged { timings.extend(entry.timings) }
+  timings
+}
+
+// The members are borrowed, since one name may have the interval's whole quota of them.
+pub fn all_members(family: Family<Set<List<u8>>>) -> Set<[u8]> {
+  var distinct = Set<[u8]>()
+  if family.untagged is some(members) {
+    for member in members { distinct.put(member) }
+  }
+
+  for _, members in family.tagged {
+    for member in members { distinct.put(member) }
+  }
+
+  distinct
+}
