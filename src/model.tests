@@ -51,25 +51,55 @@ table Junk        | text: Str       | reason: Str {
   too_large       | "a:1e20|c|@0.5" | "overflow"
 }
 
+table Tags | suffix: Str | printed: Str {
+  absent   | ""          | ""
+  empty    | "|#,"       | ""
+  single   | "|#x"       | "|#x"
+  repeated | "|#x,,x"    | "|#x"
+  longer   | "|#x!"      | "|#x!"
+  pair     | "|#x,y:1"   | "|#x,y:1"
+  reversed | "|#y:1,x"   | "|#x,y:1"
+}
+
+// These are in the order that a report lists them.
+const printed_tags: List<Text> = ["|#x", "|#x!", "|#x,y:1"]
+
+data Target { name: Name, tags: Tags, is_rate_last: Bool }
+
+fn Target.line(self, value_and_type: Str, sampling: Sampling) -> Text {
+  extras = if @is_rate_last {
+    @tags.suffix + sampling.suffix
+  } else {
+    sampling.suffix + @tags.suffix
+  }
+
+  "{@name.text}:{value_and_type}{extras}"
+}
+
+// Whether the line counts towards the figures with this label. A total takes no notice of tags.
+fn Target.counts_in(self, label: Str) -> Bool {
+  label == @name.text + @tags.printed or label == "{@name.text}|*"
+}
+
 type Sent =
-  | count(Name, Value, Sampling)
-  | take_back(Name, Value, Sampling)
-  | set(Name, Value, Sampling)
-  | raise(Name, Value, Sampling)
-  | lower(Name, Value, Sampling)
-  | time(Name, Value, Sampling, TimerType)
-  | member(Name, Value, Sampling)
+  | count(Target, Value, Sampling)
+  | take_back(Target, Value, Sampling)
+  | set(Target, Value, Sampling)
+  | raise(Target, Value, Sampling)
+  | lower(Target, Value, Sampling)
+  | time(Target, Value, Sampling, TimerType)
+  | member(Target, Value, Sampling)
   | junk(Junk)
 
 fn Sent.text(self) -> Text {
   match self {
-    :count(name, value, sampling) => "{name.text}:{value.text}|c{sampling.suffix}"
-    :take_back(name, value, sampling) => "{name.text}:-{value.text}|c{sampling.suffix}"
-    :set(name, value, sampling) => "{name.text}:{value.text}|g{sampling.suffix}"
-    :raise(name, value, sampling) => "{name.text}:+{value.text}|g{sampling.suffix}"
-    :lower(name, value, sampling) => "{name.text}:-{value.text}|g{sampling.suffix}"
-    :time(name, value, sampling, kind) => "{name.text}:{value.text}|{kind.text}{sampling.suffix}"
-    :member(name, value, sampling) => "{name.text}:{value.text}|s{sampling.suffix}"
+    :count(target, value, sampling) => target.line("{value.text}|c", sampling)
+    :take_back(target, value, sampling) => target.line("-{value.text}|c", sampling)
+    :set(target, value, sampling) => target.line("{value.text}|g", sampling)
+    :raise(target, value, sampling) => target.line("+{value.text}|g", sampling)
+    :lower(target, value, sampling) => target.line("-{value.text}|g", sampling)
+    :time(target, value, sampling, kind) => target.line("{value.text}|{kind.text}", sampling)
+    :member(target, value, sampling) => target.line("{value.text}|s", sampling)
     :junk(junk) => junk.text
   }
 }
@@ -84,19 +114,19 @@ fn scaled(value: Value, sampling: Sampling) -> Int {
   value.millionths * sampling.events / 1_000_000
 }
 
-fn counter_line(wanted: Name, lines: [Sent]) -> Text? {
+fn counter_line(wanted: Str, lines: [Sent]) -> Text? {
   var total: Int? = none
   for sent in lines {
     match sent {
-      :count(name, value, sampling) if name == wanted =>
+      :count(target, value, sampling) if target.counts_in(wanted) =>
         total = (total else 0) + scaled(value, sampling)
-      :take_back(name, value, sampling) if name == wanted =>
+      :take_back(target, value, sampling) if target.counts_in(wanted) =>
         total = (total else 0) - scaled(value, sampling)
       else => {}
     }
   }
 
-  "counter {wanted.text} {decimal_text(try total)}"
+  "counter {wanted} {decimal_text(try total)}"
 }
 
 // The lines of each interval that has been reported, and the option.
@@ -104,14 +134,15 @@ data Past { intervals: List<List<Sent>> = [], forget_after: Limit? }
 
 type Limit = Int where 1 <= it <= 3
 
-fn is_quiet(wanted: Name, lines: [Sent]) -> Bool {
+fn is_quiet(wanted: Str, lines: [Sent]) -> Bool {
   not lines.any(
-    sent => sent is :set(name, _, _) | :raise(name, _, _) | :lower(name, _, _) and name == wanted
+    sent => sent is :set(target, _, _) | :raise(target, _, _) | :lower(target, _, _)
+      and target.counts_in(wanted)
   )
 }
 
 // The lines since the latest run of quiet intervals that was long enough, and has ended.
-fn remembered_lines(wanted: Name, past: Past) -> List<Sent> {
+fn remembered_lines(wanted: Str, past: Past) -> List<Sent> {
   if past.forget_after is some(limit) {
     for end in reverse limit..past.intervals.size {
       if past.intervals[end - limit..end].all(lines => is_quiet(wanted, lines)) {
@@ -123,18 +154,20 @@ fn remembered_lines(wanted: Name, past: Past) -> List<Sent> {
   past.intervals.flatten()
 }
 
-fn gauge_line(wanted: Name, past: Past) -> Text? {
+fn gauge_line(wanted: Str, past: Past) -> Text? {
   var level: Int? = none
   for sent in remembered_lines(wanted, past) {
     match sent {
-      :set(name, value, _) if name == wanted => level = value.millionths
-      :raise(name, value, _) if name == wanted => level = (level else 0) + value.millionths
-      :lower(name, value, _) if name == wanted => level = (level else 0) - value.millionths
+      :set(target, value, _) if target.counts_in(wanted) => level = value.millionths
+      :raise(target, value, _) if target.counts_in(wanted) =>
+        level = (level else 0) + value.millionths
+      :lower(target, value, _) if target.counts_in(wanted) =>
+        level = (level else 0) - value.millionths
       else => {}
     }
   }
 
-  "gauge {wanted.text} {decimal_text(try level)}"
+  "gauge {wanted} {decimal_text(try level)}"
 }
 
 // The nearest whole number, where a tie goes to the even one.
@@ -145,16 +178,16 @@ fn average(timings: [Int]) -> Int {
   if twice_left_over > timings.size or is_tie and below % 2 == 1 { below + 1 } else { below }
 }
 
-fn timer_line(wanted: Name, lines: [Sent]) -> Text? {
+fn timer_line(wanted: Str, lines: [Sent]) -> Text? {
   var count = 0, timings = List<Int>()
   for sent in lines {
-    if sent is :time(name, value, sampling, _) and name == wanted {
+    if sent is :time(target, value, sampling, _) and target.counts_in(wanted) {
       count += sampling.events
       timings.push(value.millionths)
     }
   }
 
-  var text = "timer {wanted.text} count={decimal_text(count)} samples={timings.size}"
+  var text = "timer {wanted} count={decimal_text(count)} samples={timings.size}"
   text.add(" min={decimal_text(try timings.min())}")
   for percent in [50, 90, 95, 99] {
     covering = timings.filter(top => 100 * timings.count(t => t <= top) >= percent * timings.size)
@@ -164,20 +197,34 @@ fn timer_line(wanted: Name, lines: [Sent]) -> Text? {
   "{text} max={decimal_text(try timings.max())} mean={decimal_text(average(timings))}"
 }
 
-fn set_line(wanted: Name, lines: [Sent]) -> Text? {
+fn set_line(wanted: Str, lines: [Sent]) -> Text? {
   distinct = Value.all.count(
     value => lines.any(
-      sent => sent is :member(name, member, _) and name == wanted and member == value
+      sent => sent is :member(target, member, _) and target.counts_in(wanted) and member == value
     )
   )
-  if distinct == 0 { none } else { "set {wanted.text} {distinct}" }
+  if distinct == 0 { none } else { "set {wanted} {distinct}" }
+}
+
+fn lines_of_type(has_totals: Bool, line_for: fn(Str) -> Text?) -> List<Text> {
+  var lines = List<Text>()
+  for name in Name.all {
+    if line_for(name.text) is some(untagged) { lines.push(untagged) }
+    tagged = printed_tags.filter_map(tags => line_for(name.text + tags))
+    lines.extend(tagged)
+    if has_totals and not tagged.is_empty() {
+      lines.push(line_for("{name.text}|*") else panic("it has a series"))
+    }
+  }
+
+  lines
 }
 
 fn expected_metrics(lines: [Sent], past: Past) -> List<Text> {
-  Name.all.filter_map(name => counter_line(name, lines))
-    + Name.all.filter_map(name => gauge_line(name, past))
-    + Name.all.filter_map(name => timer_line(name, lines))
-    + Name.all.filter_map(name => set_line(name, lines))
+  lines_of_type(has_totals: true, label => counter_line(label, lines))
+    + lines_of_type(has_totals: false, label => gauge_line(label, past))
+    + lines_of_type(has_totals: true, label => timer_line(label, lines))
+    + lines_of_type(has_totals: true, label => set_line(label, lines))
 }
 
 // The lines of the reply to `rejected`.
