@@ -86,8 +86,11 @@ fn add_sampled(total: Amount, value: Amount, rate: Rate) -> Amount? {
 
 fn Interval.count(edit self, name: Str, tags: Str, value: Amount, rate: Rate) fails Rejection {
   @quotas.admit(name, tags, @counters)
-  total = add_sampled(@counters.get(name, tags) else 0, value, rate) else fail :overflow
-  @counters.put(name, tags, total)
+  if edit @counters.get(name, tags) is some(total) {
+    total = add_sampled(total, value, rate) else fail :overflow
+  } else {
+    @counters.put(name, tags, add_sampled(0, value, rate) else fail :overflow)
+  }
 }
 
 fn Interval.set_gauge(edit self, name: Str, tags: Str, level: Amount) fails Rejection {
@@ -106,11 +109,11 @@ fn Interval.move_gauge(edit self, name: Str, tags: Str, change: Amount) fails Re
 fn Interval.time(edit self, name: Str, tags: Str, timing: Timing, rate: Rate) fails Rejection {
   @quotas.admit(name, tags, @timers)
   if @timing_count >= @quotas.timings { fail :too_many_timings }
-  count = add_sampled(@timers.get(name, tags)?.count else 0, amount.one, rate) else fail :overflow
   if edit @timers.get(name, tags) is some(entry) {
-    entry.count = count
+    entry.count = add_sampled(entry.count, amount.one, rate) else fail :overflow
     entry.timings.push(timing)
   } else {
+    count = add_sampled(0, amount.one, rate) else fail :overflow
     @timers.put(name, tags, Timer { count, timings: [timing] })
   }
 
