@@ -21,9 +21,10 @@ pub type QuietLimit = Int where 1 <= it <= 100_000
 // `quiet` is how many intervals in a row have accepted no line for it, including the one it's in.
 pub data Gauge { level: Amount, quiet: Int = 0 }
 
-fn Gauge.carried_over(self, forget_after: QuietLimit?) -> Gauge? {
+fn Gauge.carried_over(take self, forget_after: QuietLimit?) -> Gauge? {
   if forget_after is some(limit) and @quiet >= limit { return none }
-  Gauge { level: @level, quiet: @quiet + 1 }
+  @quiet += 1
+  self
 }
 
 pub type Interval {
@@ -112,9 +113,11 @@ fn Interval.time(edit self, name: Str, tags: Str, timing: Timing, rate: Rate) fa
   if edit @timers.get(name, tags) is some(entry) {
     entry.count = add_sampled(entry.count, amount.one, rate) else fail :overflow
     entry.timings.push(timing)
+    prove @timers.sum(each => each.timings.size) == @timing_count + 1 by { cases tags.is_empty() }
   } else {
     count = add_sampled(0, amount.one, rate) else fail :overflow
     @timers.put(name, tags, Timer { count, timings: [timing] })
+    prove @timers.sum(each => each.timings.size) == @timing_count + 1 by { cases tags.is_empty() }
   }
 
   @timing_count += 1

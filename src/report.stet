@@ -28,7 +28,7 @@ fn describe_timer(count: Sum, timings: [Timing]) -> Text {
   text
 }
 
-fn each_in_order<T>(entries: Map<Text, T>, visit: fn(Str, T)) {
+inline fn each_in_order<T>(entries: Map<Text, T>, visit: fn(Str, T)) {
   var positions = List.filled_by(entries.size, at => at)
   positions.sort_by(at => entries.key_at(at)[..])
   for at in positions { visit(entries.key_at(at), entries.value_at(at)) }
@@ -36,7 +36,7 @@ fn each_in_order<T>(entries: Map<Text, T>, visit: fn(Str, T)) {
 
 // Adds a line for each series, in order of name and then of tags. A name that has a tagged
 // series ends with its total, if its kind has one.
-fn add_metrics<T: Copy + Owned>(
+inline fn add_metrics<T: Copy + Owned>(
   edit text: Text,
   kind: Str,
   metrics: Metrics<T>,

@@ -16,11 +16,26 @@ pub spec fn Family.sum(self, measure: fn(T) -> Int) -> Int {
   (if @untagged is some(metric) { measure(metric) } else { 0 }) + @tagged.values().sum(measure)
 }
 
+pub spec fn Family.any(self, test: fn(T) -> Bool) -> Bool {
+  @untagged is some(metric) and test(metric) or any _, each in @tagged { test(each) }
+}
+
+// A claim can say that a call of this has returned, which it can't of a closure.
+fn apply<T: Copy>(change: fn(T) -> T?, metric: T) -> T? { change(metric) }
+
+spec fn becomes<T: Copy>(before: T?, after: T?, change: fn(T) -> T?) -> Bool {
+  metric = before else return after is none
+  apply(change, metric) returns _ and identical(after, apply(change, metric))
+}
+
 fn Family.filter_map(self, change: fn(T) -> T?) -> Family<T> {
+  claim every tags: Text { becomes(@get(tags), result.get(tags), change) }
+  claim result.tagged.size <= @tagged.size and result.size() <= @size()
+
   var kept = Family<T> {}
-  if @untagged is some(metric) { kept.untagged = change(metric) }
+  if @untagged is some(metric) { kept.untagged = apply(change, metric) }
   for tags, metric in @tagged {
-    if change(metric) is some(changed) { kept.tagged[tags] = changed }
+    if apply(change, metric) is some(value) { kept.tagged[tags] = value }
   }
 
   kept
@@ -50,16 +65,30 @@ pub spec fn Metrics.sum(self, measure: fn(T) -> Int) -> Int {
 
 pub fn Metrics.put(edit self, name: Str, tags: Str, take metric: T) {
   edit family = @families.get_or_insert_by(name, () => Family {})
-  @size -= family.size()
+  before = family.size()
   if tags.is_empty() { family.untagged = metric } else { family.tagged[tags] = metric }
-  @size += family.size()
+  if family.size() > before { @size += 1 }
 }
 
 // Returns the series for which `change` gives a value, with those values. It builds new maps, since
 // a copy would keep the room of the series that are gone, and every name may once have had many.
 pub fn Metrics.filter_map(self, change: fn(T) -> T?) -> Metrics<T> {
+  claim every name: Text, tags: Text { becomes(@get(name, tags), result.get(name, tags), change) }
+  claim result.size <= @size
+  claim every name, family in result.families { family.tagged.size <= @tagged_count(name) }
+
   var families = Map<Text, Family<T>>(), size = 0
   for name, family in @families {
+    invariant size == families.values().sum(each => each.size())
+    invariant size + _rest.entry_list().sum(entry => entry.value.size()) <= @size
+    invariant every key, each in families {
+      each.size() > 0 and not _rest.has(key) and each.tagged.size <= @tagged_count(key)
+    }
+
+    invariant every key: Text, tags: Text {
+      _rest.has(key) or becomes(@get(key, tags), families.get(key)?.get(tags), change)
+    }
+
     kept = family.filter_map(change)
     if kept.size() == 0 { continue }
     size += kept.size()

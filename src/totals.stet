@@ -5,16 +5,38 @@ import ./series { Family }
 import ./timer { Timer, Timing }
 
 fn add_up<T: Copy>(family: Family<T>, measure: fn(T) -> Amount) -> Sum {
+  claim result == family.sum(measure)
+
   var total: Sum = if family.untagged is some(metric) { measure(metric) } else { 0 }
-  for _, metric in family.tagged { total += measure(metric) }
+  for _, metric in family.tagged {
+    invariant total + _rest.entry_list().sum(entry => measure(entry.value)) == family.sum(measure)
+    invariant total.abs() <= amount.max_amount * (1 + family.tagged.size - _rest.size())
+
+    total += measure(metric)
+  }
+
   total
 }
 
-pub fn counter_total(family: Family<Amount>) -> Sum { add_up(family, count => count) }
+pub fn counter_total(family: Family<Amount>) -> Sum {
+  claim result == family.sum(count => count)
 
-pub fn timer_count(family: Family<Timer>) -> Sum { add_up(family, entry => entry.count) }
+  add_up(family, count => count)
+}
+
+pub fn timer_count(family: Family<Timer>) -> Sum {
+  claim result == family.sum(entry => entry.count)
+
+  add_up(family, entry => entry.count)
+}
 
 pub fn all_timings(family: Family<Timer>) -> List<Timing> {
+  claim every timing: Timing {
+    result.count_of(timing) == family.sum(entry => entry.timings.count_of(timing))
+  }
+
+  claim result.size == family.sum(entry => entry.timings.size) >= family.size()
+
   var timings = List<Timing>()
   if family.untagged is some(entry) { timings.extend(entry.timings) }
   for _, entry in family.tagged { timings.extend(entry.timings) }
@@ -23,6 +45,10 @@ pub fn all_timings(family: Family<Timer>) -> List<Timing> {
 
 // The members are borrowed, since one name may have the interval's whole quota of them.
 pub fn all_members(family: Family<Set<List<u8>>>) -> Set<[u8]> {
+  claim every member: List<u8> {
+    result.has(member) == family.any(members => members.has(member))
+  }
+
   var distinct = Set<[u8]>()
   if family.untagged is some(members) {
     for member in members { distinct.put(member) }
