@@ -82,10 +82,23 @@ fn Quotas.admit<T: Copy + Owned>(self, name: Str, tags: Str, metrics: Metrics<T>
 }
 
 fn add_sampled(total: Amount, value: Amount, rate: Rate) -> Amount? {
+  claim if result is some(sum) {
+    amount.is_scaled(sum - total, value, rate)
+  } else {
+    not fits(total, value, rate)
+  }
+
   Amount.of(total + (try amount.scale(value, rate)))
 }
 
 fn Interval.count(edit self, name: Str, tags: Str, value: Amount, rate: Rate) fails Rejection {
+  spec input = Line { name, tags, event: :count(value, rate) }
+  claim if fails reason {
+    refuses(input, reason, old self, self)
+  } else {
+    applies(input, old self, self)
+  }
+
   @quotas.admit(name, tags, @counters)
   if edit @counters.get(name, tags) is some(total) {
     total = add_sampled(total, value, rate) else fail :overflow
@@ -95,19 +108,37 @@ fn Interval.count(edit self, name: Str, tags: Str, value: Amount, rate: Rate) fa
 }
 
 fn Interval.set_gauge(edit self, name: Str, tags: Str, level: Amount) fails Rejection {
+  spec input = Line { name, tags, event: :set_gauge(level) }
+  claim if fails reason {
+    refuses(input, reason, old self, self)
+  } else {
+    applies(input, old self, self)
+  }
+
   @quotas.admit(name, tags, @gauges)
   @gauges.put(name, tags, Gauge { level })
 }
 
 fn Interval.move_gauge(edit self, name: Str, tags: Str, change: Amount) fails Rejection {
-  @set_gauge(
-    name,
-    tags,
-    Amount.of((@gauges.get(name, tags)?.level else 0) + change) else fail :overflow,
-  )
+  spec input = Line { name, tags, event: :move_gauge(change) }
+  claim if fails reason {
+    refuses(input, reason, old self, self)
+  } else {
+    applies(input, old self, self)
+  }
+
+  level = Amount.of((@gauges.get(name, tags)?.level else 0) + change) else fail :overflow
+  @set_gauge(name, tags, level)
 }
 
 fn Interval.time(edit self, name: Str, tags: Str, timing: Timing, rate: Rate) fails Rejection {
+  spec input = Line { name, tags, event: :time(timing, rate) }
+  claim if fails reason {
+    refuses(input, reason, old self, self)
+  } else {
+    applies(input, old self, self)
+  }
+
   @quotas.admit(name, tags, @timers)
   if @timing_count >= @quotas.timings { fail :too_many_timings }
   if edit @timers.get(name, tags) is some(entry) {
@@ -124,13 +155,22 @@ fn Interval.time(edit self, name: Str, tags: Str, timing: Timing, rate: Rate) fa
 }
 
 fn Interval.add_member(edit self, name: Str, tags: Str, member: [u8]) fails Rejection {
+  spec input = Line { name, tags, event: :member(member) }
+  claim if fails reason {
+    refuses(input, reason, old self, self)
+  } else {
+    applies(input, old self, self)
+  }
+
   if @sets.get(name, tags) is some(members) and members.has(member) { return }
   @quotas.admit(name, tags, @sets)
   if @member_count >= @quotas.members { fail :too_many_members }
   if edit @sets.get(name, tags) is some(members) {
     members.add(member)
+    prove @sets.sum(each => each.size) == @member_count + 1 by { cases tags.is_empty() }
   } else {
     @sets.put(name, tags, Set.of([copy member]))
+    prove @sets.sum(each => each.size) == @member_count + 1 by { cases tags.is_empty() }
   }
 
   @member_count += 1

@@ -135,6 +135,14 @@ pub spec fn Interval.would_exceed(self, input: Line, reason: Rejection) -> Bool 
   }
 }
 
+spec fn applies(input: Line, before: Interval, after: Interval) -> Bool {
+  takes_effect(input, before, after) and spares_others(input, before, after)
+}
+
+spec fn refuses(input: Line, reason: Rejection, before: Interval, after: Interval) -> Bool {
+  identical(after, before) and before.would_exceed(input, reason) and not before.has_room_for(input)
+}
+
 pub spec fn Interval.has_metrics_of(self, other: Interval) -> Bool {
   identical(
     (@counters, @gauges, @timers, @sets),

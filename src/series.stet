@@ -31,6 +31,7 @@ spec fn becomes<T: Copy>(before: T?, after: T?, change: fn(T) -> T?) -> Bool {
 fn Family.filter_map(self, change: fn(T) -> T?) -> Family<T> {
   claim every tags: Text { becomes(@get(tags), result.get(tags), change) }
   claim result.tagged.size <= @tagged.size and result.size() <= @size()
+  claim @tagged.has("") or not result.tagged.has("")
 
   var kept = Family<T> {}
   if @untagged is some(metric) { kept.untagged = apply(change, metric) }
@@ -51,6 +52,9 @@ pub type Metrics<T: Copy + Owned> {
   // No name outlasts its series, so a limit on series also limits names.
   claim every _, family in @families { family.size() > 0 }
 
+  // A name has only one untagged series, so no line is in its total twice.
+  claim every _, family in @families { not family.tagged.has("") }
+
 pub fn Metrics.new<T: Copy + Owned>() -> Metrics<T> { Metrics {} }
 
 pub fn Metrics.get(self, name: Str, tags: Str) -> edit T? { (try @families.get(name)).get(tags) }
@@ -58,6 +62,8 @@ pub fn Metrics.get(self, name: Str, tags: Str) -> edit T? { (try @families.get(n
 pub fn Metrics.has(self, name: Str, tags: Str) -> Bool { @get(name, tags) is not none }
 
 pub fn Metrics.tagged_count(self, name: Str) -> Size { @families.get(name)?.tagged.size else 0 }
+
+pub spec fn Metrics.family(self, name: Str) -> Family<T> { @families.get(name) else Family {} }
 
 pub spec fn Metrics.sum(self, measure: fn(T) -> Int) -> Int {
   @families.values().sum(family => family.sum(measure))
@@ -82,7 +88,10 @@ pub fn Metrics.filter_map(self, change: fn(T) -> T?) -> Metrics<T> {
     invariant size == families.values().sum(each => each.size())
     invariant size + _rest.entry_list().sum(entry => entry.value.size()) <= @size
     invariant every key, each in families {
-      each.size() > 0 and not _rest.has(key) and each.tagged.size <= @tagged_count(key)
+      each.size() > 0
+        and not _rest.has(key)
+        and each.tagged.size <= @tagged_count(key)
+        and not each.tagged.has("")
     }
 
     invariant every key: Text, tags: Text {

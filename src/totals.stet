@@ -1,6 +1,10 @@
 // What all of a name's series come to. A total is only worked out for a report, so it uses no quota
 // and can't reject a line.
+part totals_lemmas
+
 import ./amount { Amount, Sum }
+import ./interval { Interval }
+import ./line { Line }
 import ./series { Family }
 import ./timer { Timer, Timing }
 
