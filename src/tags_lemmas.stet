@@ -6,11 +6,7 @@ proof fn join_splits_back(tags: [[u8]]) {
   decreases tags.size
   claim tags.join(",").parts(',') == tags
 
-  parts_one(tags[tags.size - 1], ',')
-  if tags.size > 1 {
-    join_splits_back(tags[..tags.size - 1])
-    parts_join(tags[..tags.size - 1].join(","), ',', tags[tags.size - 1])
-  }
+  if tags.size > 1 { join_splits_back(tags[..tags.size - 1]) }
 }
 
 // There's only one way to put the same tags in order.
@@ -22,9 +18,6 @@ proof fn one_order(printed: [u8], other: [u8]) {
     same_members_sorted(printed.parts(','), other.parts(','), (a, b) => a < b)
     parts_rejoin(printed, printed.parts(','), ",")
     parts_rejoin(other, other.parts(','), ",")
-  } else {
-    prove printed.size == 0 or has_tag(printed, printed.parts(',')[0])
-    prove other.size == 0 or has_tag(other, other.parts(',')[0])
   }
 }
 

@@ -116,7 +116,6 @@ proof fn any_has_tags<T: Copy>(family: Family<T>, test: fn(T) -> Bool) {
   require not family.tagged.has("")
   claim family.any(test) == any tags: Text { family.get(tags) is some(metric) and test(metric) }
 
-  prove identical(family.get(""), family.untagged)
   prove every tags, metric in family.tagged { identical(family.get(tags), metric) }
 }
 
@@ -141,6 +140,5 @@ pub proof fn set_total_ignores_tags(
   }
 
   prove not is_sent or now.get(input.tags) is some(members) and members.has(member)
-  any_has_tags(was, members => members.has(member))
   any_has_tags(now, members => members.has(member))
 }
