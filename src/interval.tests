@@ -1,3 +1,4 @@
+import tasks
 import ./amount { one }
 import ./helpers { untagged }
 
@@ -129,4 +130,20 @@ test "a line that's rejected for another reason takes no place" {
   gathered.expect_rejection("a:1e20|c|@0.5|#x", :overflow)
   gathered.expect_rejection("a:1|ms|#x", :too_many_timings)
   gathered.expect_rejection("a:1|s|#x", :too_many_members)
+}
+
+// Otherwise 40,000 names that each kept one series alive could hold gigabytes.
+test "a name gives up the room of its forgotten series" {
+  kept = tasks.isolated(limits: tasks.Limits { memory: 2_000_000 }, () => {
+    var gathered = Interval.new()
+    for name in 0..300 {
+      for earlier in 0..name { gathered.set_gauge("{earlier}", "0", one) }
+      for tag in 0..1500 { gathered.set_gauge("{name}", "{tag}", one) }
+      gathered = gathered.successor(name + 1, 1)
+    }
+
+    gathered.gauges.size
+  })
+
+  expect kept == 299 + 1500
 }

@@ -1,9 +1,10 @@
 #!/usr/bin/env python3
 """Fills every quota of one interval in the built server, with the longest names and members, and
-has many readers fetch its report at once."""
+has many readers fetch its report at once. With the argument `tagged`, it has the longest tags too."""
 import os
 import socket
 import subprocess
+import sys
 from concurrent.futures import ThreadPoolExecutor
 from time import monotonic, sleep
 
@@ -11,6 +12,7 @@ PORT = int(os.environ["PORT"])
 ADDRESS = ("127.0.0.1", PORT)
 INTERVAL_SECONDS = 30
 NAMES, TIMINGS, MEMBERS = 50_000, 5_000_000, 500_000
+TAGGED = 10_000
 LARGEST_DATAGRAM = 65_507
 
 
@@ -30,7 +32,7 @@ def name(number):
     return f"{number:0200}"
 
 
-def lines_to_send():
+def untagged_lines():
     for i in range(NAMES):
         yield from (f"{name(i)}:{i}|c|@0.1", f"{name(i)}:{i}|g")
     for i in range(MEMBERS):
@@ -44,6 +46,28 @@ def lines_to_send():
         yield f"t:{1 + i * 1_000_003 % count}|ms"
 
     yield from ("new:1|c", "new:1|g", "t:1|ms", f"{name(0)}:new|s")
+
+
+def tags(number):
+    return f"|#{number:0400}"
+
+
+def tagged_lines():
+    for i in range(NAMES):
+        yield from (f"{name(i)}:{i}|c{tags(i)}|@0.1", f"{name(i)}:{i}|g{tags(i)}")
+
+    # Each member is in two series of its name.
+    for i in range(MEMBERS):
+        yield f"{name(i * NAMES // MEMBERS // TAGGED)}:{name(i // 2)}|s{tags(i % TAGGED)}"
+
+    # One name gets nearly all the timings, dealt out among its series.
+    for i in range(NAMES - TAGGED):
+        yield f"{name(i)}:{i}|h{tags(i)}"
+    for i in range(TIMINGS - (NAMES - TAGGED)):
+        yield f"t:{i}|ms|#{i % TAGGED:04}"
+
+    yield from ("new:1|c|#a", f"{name(0)}:1|g", "t:1|ms|#0000", f"{name(0)}:new|s{tags(0)}")
+    yield from ("t:1|ms|#new", f"t:1|c{tags(0)}0")
 
 
 def pack(lines):
@@ -96,10 +120,8 @@ def wait_for_report(reader, pid):
     return [heading, *reply]
 
 
-def check_report(report):
-    heading, *metrics = report
-    assert heading.endswith(f" accepted={2 * NAMES + MEMBERS + TIMINGS} rejected=4"), heading
-    assert metrics == (
+def untagged_metrics():
+    return (
         [f"counter {name(i)} {10 * i}" for i in range(NAMES)]
         + [f"gauge {name(i)} {i}" for i in range(NAMES)]
         + [
@@ -114,8 +136,32 @@ def check_report(report):
     )
 
 
+def figures(timings):
+    """Describes a range of timings."""
+    count = len(timings)
+    ranks = " ".join(f"p{p}={timings[-(-count * p // 100) - 1]}" for p in (50, 90, 95, 99))
+    mean = f"{(timings[0] + timings[-1]) / 2}".removesuffix(".0")
+    return f"count={count} samples={count} min={timings[0]} {ranks} max={timings[-1]} mean={mean}"
+
+
+def tagged_metrics():
+    for i in range(NAMES):
+        yield from (f"counter {name(i)}{label} {10 * i}" for label in (tags(i), "|*"))
+    yield from (f"gauge {name(i)}{tags(i)} {i}" for i in range(NAMES))
+    for i in range(NAMES - TAGGED):
+        yield from (f"timer {name(i)}{label} {figures([i])}" for label in (tags(i), "|*"))
+    timings = range(TIMINGS - (NAMES - TAGGED))
+    yield from (f"timer t|#{i:04} {figures(timings[i::TAGGED])}" for i in range(TAGGED))
+    yield f"timer t|* {figures(timings)}"
+    for i in range(NAMES // TAGGED):
+        yield from (f"set {name(i)}{tags(series)} 10" for series in range(TAGGED))
+        yield f"set {name(i)}|* 50000"
+
+
 def main():
-    datagrams = list(pack(lines_to_send()))
+    is_tagged = sys.argv[1:] == ["tagged"]
+    datagrams = list(pack(tagged_lines() if is_tagged else untagged_lines()))
+    expected = list(tagged_metrics() if is_tagged else untagged_metrics())
     address = f"127.0.0.1:{PORT}"
     options = ["--udp", address, "--tcp", address, "--interval", f"{INTERVAL_SECONDS}s"]
     server = subprocess.Popen([os.environ["PROGRAM"], *options], stdout=subprocess.PIPE)
@@ -127,14 +173,17 @@ def main():
             "rejected too_many_names 2",
             "rejected too_many_timings 1",
             "rejected too_many_members 1",
-            "rejected bad_tags 0",
-            "rejected too_many_series 0",
+            f"rejected bad_tags {int(is_tagged)}",
+            f"rejected too_many_series {int(is_tagged)}",
         ]
-        check_report(wait_for_report(reader, server.pid))
+        heading, *metrics = wait_for_report(reader, server.pid)
+        accepted, rejected = 2 * NAMES + MEMBERS + TIMINGS, 6 if is_tagged else 4
+        assert heading.endswith(f" accepted={accepted} rejected={rejected}"), heading
+        assert metrics == expected
 
         with ThreadPoolExecutor(10) as pool:
             sizes = pool.map(lambda _: sum(1 for _ in Reader().ask("recent")), range(10))
-        assert list(sizes) == [1 + 4 * NAMES] * 10
+        assert list(sizes) == [1 + len(expected)] * 10
 
         server.terminate()
         assert server.wait(10) == 0
