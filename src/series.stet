@@ -84,6 +84,7 @@ pub fn Metrics.filter_map(self, change: fn(T) -> T?) -> Metrics<T> {
   claim every name, family in result.families { family.tagged.size <= @tagged_count(name) }
 
   var families = Map<Text, Family<T>>(), size = 0
+  families.reserve(@families.size)
   for name, family in @families {
     invariant size == families.values().sum(each => each.size())
     invariant size + _rest.entry_list().sum(entry => entry.value.size()) <= @size
