@@ -1,6 +1,6 @@
 #!/usr/bin/env python3
 """Fills every quota, interval after interval, with a full history and stalled readers in nearly
-every place, and checks the server's peak against README.md's figure. It takes five minutes. Set
+every place, and checks the server's peak against README.md's figure. It takes ten minutes. Set
 PROGRAM to the server and PORT to a free port."""
 import os
 import resource
@@ -14,27 +14,45 @@ from time import monotonic, sleep
 ADDRESS = ("127.0.0.1", int(os.environ["PORT"]))
 MAX_BYTES, FILE_LIMIT = 4_000_000_000, 10_000
 CROWD = 7400  # That's nearly all of the 7,500 places.
-INTERVAL_SECONDS = 8
-NAMES, TIMINGS, MEMBERS = 50_000, 5_000_000, 500_000
+INTERVAL_SECONDS = 11
+NAMES, TIMINGS, MEMBERS, TAGGED = 50_000, 5_000_000, 500_000, 10_000
 LARGEST_DATAGRAM = 65_507
 LONGEST_AMOUNT, LONGEST_TIMING = b"-99999999999999999999.999999", b"999999999999.999999"
 
 
-def full_interval(size, is_spread):
-    """Fills every quota. Other sizes and shapes can't reuse the blocks that the last one freed."""
-    name = lambda number: b"%0*d" % (size, number)
+def full_interval(size, is_spread, is_tagged):
+    """Fills every quota. Other sizes and shapes can't reuse the blocks that the last one freed.
+    With tags, spreading gives every series a name and a total of its own. Otherwise one total has
+    nearly all the timings, and another nearly all the members."""
+    long = lambda number: b"%0*d" % (size, number)
+    name = lambda number: long(number // TAGGED if is_tagged and not is_spread else number)
+    tags = lambda number: b"|#%0*d" % (2 * size, number) if is_tagged else b""
     for i in range(NAMES):
-        yield b"%s:%s|c" % (name(i), LONGEST_AMOUNT)
-        yield b"%0200d:%s|g" % (i, LONGEST_AMOUNT[1:])
+        yield b"%s:%s|c%s" % (name(i), LONGEST_AMOUNT, tags(i))
+        yield b"%0200d:%s|g|#%0400d" % (i, LONGEST_AMOUNT[1:], i)
     for i in range(MEMBERS):
-        yield b"%s:%s|s" % (name(i % NAMES if is_spread or i < NAMES else 0), name(i))
+        series = i % (NAMES if is_spread or i < NAMES else TAGGED if is_tagged else 1)
+        yield b"%s:%s|s%s" % (name(series), long(i), tags(series))
 
     # A list of 129 timings has just doubled.
-    busy = [b"%x" % i for i in range(TIMINGS // 129 - NAMES // 129 if is_spread else 1)]
+    if is_spread:
+        busy = [(b"%x" % i, b"|#t" * is_tagged) for i in range(TIMINGS // 129 - NAMES // 129)]
+    else:
+        busy = [(b"t", b"|#%x" % i) for i in range(TAGGED)] if is_tagged else [(b"t", b"")]
     for i in range(NAMES - len(busy)):
-        yield b"%s:%s|ms|@3e-18" % (name(i), LONGEST_TIMING)
+        yield b"%s:%s|ms|@3e-18%s" % (name(i), LONGEST_TIMING, tags(i))
     for i in range(TIMINGS - NAMES + len(busy)):
-        yield b"%s:%d|ms" % (busy[i % len(busy)], i * 7919 % 1000)
+        busy_name, busy_tags = busy[i % len(busy)]
+        yield b"%s:%d|ms%s" % (busy_name, i * 7919 % 1000, busy_tags)
+
+
+def largest_report():
+    """Every series has the longest name, tags and figures, and a total. Most timings go unused."""
+    for i in range(NAMES):
+        name, tags = b"%0200d" % i, b"|#%0400d" % i
+        yield b"%s:%s|c%s" % (name, LONGEST_AMOUNT, tags)
+        yield b"%s:%s|ms|@3e-18%s" % (name, LONGEST_TIMING, tags)
+        yield from (b"%s:%0200d|s%s" % (name, member, tags) for member in range(MEMBERS // NAMES))
 
 
 def pack(lines):
@@ -119,7 +137,7 @@ def peak_bytes(pid):
         return next(int(line.split()[1]) * 1024 for line in status if line.startswith("VmHWM"))
 
 
-def check_memory(pid, shapes):
+def check_memory(pid, shapes, largest):
     sender, next_start = Sender(), monotonic()
     holders, crowd = [], deque()
 
@@ -137,8 +155,9 @@ def check_memory(pid, shapes):
         print(f"{what}: the peak so far is {peak_bytes(pid) // 1_000_000} MB", flush=True)
         assert peak_bytes(pid) < MAX_BYTES * 3 // 4, "too little of the margin is left"
 
-    fill("the largest reports", [shapes[0]] * 12)
-    fill("changing shapes", shapes[::-1] * 2)
+    fill("the costliest totals", [shapes[0]] * 8)
+    fill("the largest reports", [largest, shapes[1]] * 4)
+    fill("changing shapes", shapes[::-1] + shapes[7::-1])
 
     # One full interval is then being printed, one is queued and one is open. There can't be more.
     with starved_printer(pid):
@@ -150,17 +169,19 @@ def check_memory(pid, shapes):
 def main():
     resource.setrlimit(resource.RLIMIT_NOFILE, (FILE_LIMIT, FILE_LIMIT))
     shapes = [
-        list(pack(full_interval(size, is_spread)))
+        list(pack(full_interval(size, is_spread, is_tagged)))
+        for is_tagged in (True, False)
         for size in (200, 170, 140, 110)
         for is_spread in (False, True)
     ]
+    largest = list(pack(largest_report()))
     address = "{}:{}".format(*ADDRESS)
     options = ["--udp", address, "--tcp", address, "--interval", f"{INTERVAL_SECONDS}s"]
     options += ["--keep", "100000", "--forget-after", "100000"]
     server = subprocess.Popen([os.environ["PROGRAM"], *options], stdout=subprocess.PIPE)
     try:
         assert server.stdout.readline().startswith(b"listening"), "the server didn't start"
-        check_memory(server.pid, shapes)
+        check_memory(server.pid, shapes, largest)
     finally:
         server.kill()
 

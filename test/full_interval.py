@@ -1,6 +1,6 @@
 #!/usr/bin/env python3
 """Fills every quota of one interval in the built server, with the longest names and members, and
-has many readers fetch its report at once. With the argument `tagged`, it has the longest tags too."""
+has many readers fetch its report at once. The argument `tagged` adds the longest tags."""
 import os
 import socket
 import subprocess
