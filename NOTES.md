@@ -29,7 +29,8 @@ None.
   for the rest of the interval that it's in. It drops no interval in which it read a line.
 - A datagram that the system drops before the server reads it is neither accepted nor rejected.
 - Lines end with LF or CR LF, which the last may leave off. Empty lines aren't counted.
-- Each type has its own names, so a counter and a gauge may share one. `ms`, `h` and `d` are one type.
+- Each type has its own names, so a counter and a gauge may share one.
+- `ms`, `h` and `d` are one type, so they share their series and quotas.
 - Tags are compared whole, byte for byte, so `env:a` and `env:b` are two tags, as are `a` and `A`.
 - The 400 bytes are counted once empty and repeated tags are gone, however long the line was.
 - A line is `bad_tags` only if nothing else is wrong with how it's written.

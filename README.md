@@ -12,21 +12,25 @@ counters, gauges, timers and sets into fixed intervals, which readers fetch over
 `--interval` is from `1s` to `1h` (`10s` by default), and `--keep` is how many intervals readers can
 fetch (60 by default). Try it from bash, straight after starting it:
 
+    echo -n $'hits:1|c|#route:/cart,env:prod\nhits:4|c|#route:/pay' > /dev/udp/127.0.0.1/8125
     echo -n $'hits:3|c|@0.1\ndepth:7|g\ndb:12.5|ms\nusers:ann|s\noops' > /dev/udp/127.0.0.1/8125
     sleep 10
     exec 3<>/dev/tcp/127.0.0.1/8126; echo recent >&3; sed '/^end$/q' <&3
 
 That prints:
 
-    interval 0 start=2027-01-06T09:00:00.000Z end=2027-01-06T09:00:10.000Z accepted=4 rejected=1
+    interval 0 start=2027-01-06T09:00:00.000Z end=2027-01-06T09:00:10.000Z accepted=6 rejected=1
     counter hits 30
+    counter hits|#env:prod,route:/cart 1
+    counter hits|#route:/pay 4
+    counter hits|* 35
     gauge depth 7
     timer db count=1 samples=1 min=12.5 p50=12.5 p90=12.5 p95=12.5 p99=12.5 max=12.5 mean=12.5
     set users 1
     end
 
-Gauges are kept for good, and once there are 50,000 every new one is rejected. So if their names
-come and go, as they do when they're named after pods, add `--forget-after N`, with N from 1 to
+Gauges are kept for good, and once there are 50,000 every new one is rejected. So if their names or
+tags come and go, as they do when they're named after pods, add `--forget-after N`, with N from 1 to
 100000. A gauge is then forgotten once it has been reported in N quiet intervals in a row, meaning
 intervals that accepted no line for it. The option doesn't suit a gauge that's only moved now and
 then, since a move after it's forgotten starts from 0. Send such a gauge `+0` every interval, or
@@ -34,7 +38,8 @@ leave the option off.
 
 ## Sending
 
-A datagram has any number of lines, each `NAME:VALUE|TYPE` or `NAME:VALUE|TYPE|@RATE`.
+A datagram has any number of lines, each `NAME:VALUE|TYPE`. After that a line may have `|@RATE`,
+`|#TAGS`, or both in either order.
 
 | Type | What a line does | In the next interval |
 |-|-|-|
@@ -43,20 +48,26 @@ A datagram has any number of lines, each `NAME:VALUE|TYPE` or `NAME:VALUE|TYPE|@
 | `ms`, `h` or `d` | Gives a timer a sample, and adds 1 ÷ RATE to its `count` | Gone |
 | `s` | Adds VALUE to a set | Gone |
 
+TAGS is a list with commas between, such as `env:prod,canary`. A tag is visible ASCII other than `,`
+and `|`. Order, repeats and empty tags don't matter, and tags are printed once each, in byte order.
+A *series* is a type, a name and a set of tags, which may be empty. Each is a metric of its own.
+
 Numbers are decimals, such as `-1.5` or `1e-05`, kept to the nearest millionth. A bad line is
 tallied under one of these reasons, and the rest of its datagram still counts.
 
 | Reason | The line |
 |-|-|
-| `malformed` | Lacks a field, or has an extra one, such as a tag |
+| `malformed` | Lacks a field, or has an extra one, such as a second rate or list of tags |
 | `bad_name` | Has a name that isn't 1 to 200 visible ASCII characters, or contains `\|` |
 | `bad_type` | Has another type |
 | `bad_value` | Has no number within ±10^20, timing from 0 to 10^12, or member of 1 to 200 bytes |
 | `bad_rate` | Has a rate that has a sign, or isn't over 0 and at most 1 |
-| `overflow` | Would take its scaled value, a total or a level beyond ±10^20 |
-| `too_many_names` | Would be the interval's 50,001st name of its type |
+| `overflow` | Would take its scaled value, or its series' count or level, beyond ±10^20 |
+| `too_many_names` | Would be the interval's 50,001st series of its type |
 | `too_many_timings` | Would be the interval's 5,000,001st timing |
-| `too_many_members` | Would be the interval's 500,001st set member |
+| `too_many_members` | Would be the interval's 500,001st set member, counting each series' own |
+| `bad_tags` | Has a tag with any other character, or tags that would print as over 400 bytes |
+| `too_many_series` | Would be the interval's 10,001st tagged series of its name and type |
 
 ## Reading
 
@@ -65,8 +76,17 @@ A command is one line, and each reply ends with the line `end`. Any other line g
 
 - `recent N` gives up to N of the latest finished intervals, oldest first. `recent` gives one. A
   percentile is the smallest sample that at least that share of the samples are at or below.
-- `rejected` gives the tally since the server started: `lines accepted=4 rejected=1`, and then a
+- `rejected` gives the tally since the server started: `lines accepted=6 rejected=1`, and then a
   line for each reason, such as `rejected malformed 1`.
+
+A tagged series is printed as `NAME|#TAGS`. A counter, timer or set name that has one also gets a
+total, `NAME|*`, over all its series, including the untagged one. A counter's is their sum. A
+timer's sums their counts, and takes its other figures from all their samples together. A set's
+counts each member once. Gauges get no total, since levels needn't add up.
+
+**A total leaves out rejected lines.** If a runaway tag, such as a user's id, takes a name past its
+10,000 series, the lines for further series are missing from its total too. So check the report's
+`rejected`, and the tally, before you trust a total.
 
 A reply is cut off if it takes over a minute, or as soon as the reports that have been finished
 since it began total more than 256 MiB. The connection is then closed with no `end`, so use a reply
@@ -78,23 +98,26 @@ only once you have its `end`.
 - There are no accounts, so both ports belong on a trusted network.
 - The server doesn't fit itself to the machine's memory. With less than the figure below, it may be
   killed.
+- Five names with a runaway tag can take all 50,000 places of their type.
+- With the longest names and tags a report can be about 180 MB, and the history then has only one.
 - Quotas don't grow with `--interval`. With `1h`, a steady 1,400 timings a second fill theirs.
 - Readers have no cap of their own, and one address may take every place. They share a core with the
   lines, so hundreds of greedy ones can make the system drop datagrams.
 
 On a four-core machine it took 200,000 one-line datagrams a second, and a million lines a second in
-batches of 40, and lost none.
+batches of 40, and lost none. Those had no tags. A line with three tags takes about twice the work.
 
 ## Memory
 
 **4 GB is enough, whatever senders and readers do, and with any options,** if the server is started
-as above, under `ulimit -n 10000`. That limit matters because readers get three places for every four
-files, and each reader can cost about 100 KB. So a higher limit can take more memory. The system's
-own buffers for sockets aren't in the figure.
+as above, under `ulimit -n 10000`. That limit matters because readers get three places for every
+four files, and each reader can cost about 100 KB. So a higher limit can take more memory. The
+system's own buffers for sockets aren't in the figure.
 
-The most that has been measured is 2.1 GB. That was with every quota full, interval after interval,
-a full history, 7,400 stalled readers, and printing so far behind that three intervals were held at
-once. The history has up to 256 MiB of reports, and all stalled replies together another 256 MiB.
+The most that has been measured is 2.2 GB. That was with every quota full, interval after interval,
+the longest names and tags, a total for every series or one over nearly a whole quota, a full
+history, 7,400 stalled readers, and printing so far behind that three intervals were held at once.
+The history has up to 256 MiB of reports, and all stalled replies together another 256 MiB.
 
 ## What's proved
 
@@ -102,9 +125,11 @@ From a datagram's bytes to the open interval:
 
 - A line is read just as "Sending" says, and no other line is accepted. Its number and rate are
   their exact values, rounded once. The limit of 10^12 on a timing is only tested.
+- Two accepted lines of one type and name share a series just when they have the same tags, in any
+  order. Those are printed once each, in byte order.
 - A datagram's lines take effect in order. A good one is accepted whatever is beside it, unless it
   would pass a quota or overflow.
-- An accepted line changes its own metric as the first table says, and no other. Its rounded value
+- An accepted line changes its own series as the first table says, and no other. Its rounded value
   is scaled to the nearest millionth, and exactly when the rate is exactly one in n, as 0.1 is.
 - An accepted line for a gauge starts its count of quiet intervals again, and no other line does.
 - A rejected line changes no metric, and is tallied once, under a reason that's true of it.
@@ -118,7 +143,7 @@ From one interval to the next:
 - A new interval has no counters, timers or sets. It has the last one's gauges at the same levels,
   except for just those that have now had `--forget-after` quiet intervals in a row. Without that
   option it has them all. A skipped interval isn't counted.
-- An interval stays within its quotas.
+- An interval stays within its quotas, including each name's 10,000 tagged series.
 
 From a closed interval to a reader:
 
@@ -129,6 +154,10 @@ From a closed interval to a reader:
 - A timer's minimum, maximum and percentiles are timings that it got, at the right ranks, and its
   mean is right to the nearest millionth. A printed number reads back as the same value. Putting
   each figure in its place in a report is only tested.
+- A total is taken over all of its name's series: their exact sum, all their samples, or each of
+  their members once. An accepted line changes it as the first table says, whatever its tags, and
+  changes no other total. Which names get a total, and the order of a report's lines, is only
+  tested.
 - The history has the latest reports, in order, and stays within its limits. It drops one only if
   there's no room for it.
 - `recent N` sends the latest N of those, or all if there are fewer, oldest first and once each.
@@ -144,12 +173,13 @@ intervals passing 2^63. Running out of memory or a failed UDP socket can.
 Besides what's named above: the options and starting up, waking when a quiet interval ends, an
 interval's dates, reading commands, printing the tally, ending a reply, the time limits on readers,
 that neither a slow reader nor printing holds up the rest, that a long history costs a reader no
-more memory, and that lines are still read while printing is behind.
+more memory, that a forgotten series' memory is freed, and that lines are still read while printing
+is behind.
 
 The tests compare reports and the whole server's replies with a slow model, race senders and readers
 on a simulated network, and make printing fall behind. Scripts fill every quota in the built
-program, flood it, suspend it, stall its readers and take every reader's place. Those in slow/ take
-over a minute, so they're run by hand.
+program, with and without tags, flood it, suspend it, stall its readers and take every reader's
+place. Those in slow/ take over a minute, so they're run by hand.
 
 The 4 GB isn't proved. slow/memory_ceiling.py measures the peak, and fails if a quarter of the
 figure isn't left. Nothing checks the speed figures, which were measured once.
