@@ -20,6 +20,8 @@ None.
 9. Two accepted lines share a series exactly when they have the same type, name and tags, in any
    order. Each series is a metric of its own under the rules above.
 10. A total is what its accepted lines would have given without their tags, limits aside.
+11. A reply to `recent N PREFIX` is just what `recent N` would have given, less the metric lines
+    whose printed name doesn't start with PREFIX. No line is changed, moved or repeated.
 
 ## Other rules that a user would notice
 - Intervals are numbered from 0, and timed from the server's start by the steady clock. They aren't
@@ -60,8 +62,10 @@ None.
 - A total uses no quota and rejects no line. A counter's, or a timer's `count`, may pass ±10^20.
 - The history drops its oldest reports early if they'd pass 256 MiB, but always has the latest.
 - A command needs its line ending. One without it, or an HTTP request, gets no reply.
+- Any run of white space separates a command's words, so it's never part of a PREFIX. A command may
+  have 256 bytes, or 859 with a PREFIX, which is room for a space and the longest one.
 - A reader that finds every place taken gets `error too many readers`.
 - A reader is disconnected after a minute of silence, or if one reply takes over a minute to send.
 - A reply is also cut off as soon as the reports that have been finished since it began total more
   than 256 MiB, whether or not its reader is reading. Either way the connection is reset, and
-  there's no `end`.
+  there's no `end`. Those reports count in full, whatever the reply's PREFIX.
