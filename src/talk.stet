@@ -3,10 +3,13 @@ import net
 import tasks
 import server/listener
 import ./aggregator { Intake, Tally }
+import ./filter { Prefix }
 import ./history { Archive, Selection }
 import ./line { Rejection }
 
-const max_command_size = 256
+// Any `recent N` leaves room for a space and the longest prefix.
+const max_plain_size = 256
+const max_command_size = max_plain_size + 1 + filter.max_prefix_size
 
 // A reply keeps its reports in memory after the history has dropped them, so it can't take forever.
 const reply_timeout = 60s
@@ -16,12 +19,15 @@ pub const options: listener.Options = listener.Options {
   files_per_connection: 0,
 }
 
-type Command = recent(count: Size) | rejected
+type Command = recent(count: Size, prefix: Prefix?) | rejected
 
 fn parse_command(bytes: [u8]) -> Command? {
   match (try bytes.utf8()).words().list() {
-    ["recent"] => :recent(1)
-    ["recent", count] => :recent(try count.bytes.parse_size_clamped())
+    ["recent", count, prefix] =>
+      :recent(try count.bytes.parse_size_clamped(), try Prefix.of(prefix))
+    _ if bytes.size > max_plain_size => none
+    ["recent"] => :recent(1, none)
+    ["recent", count] => :recent(try count.bytes.parse_size_clamped(), none)
     ["rejected"] => :rejected
     else => none
   }
@@ -36,24 +42,41 @@ fn tally_text(tally: Tally) -> Text {
   text
 }
 
-fn send_reports(edit connection: listener.Connection, selection: Selection) {
+fn send_report(edit connection: listener.Connection, report: [u8], prefix: Prefix?) {
+  // Without a prefix, it's sent whole and once.
+  claim before listener.Connection.send(_, bytes) {
+    prefix is not none or bytes == report and listener.Connection.send.calls.size == 0
+  }
+
+  claim if succeeds { listener.Connection.send returned _ or prefix is not none }
+
+  wanted = prefix else return connection.send(report)
+  runs = filter.wanted_runs(report, wanted) else fail listener.EndReason.aborted
+  for run in runs { connection.send(run) }
+}
+
+fn send_reports(edit connection: listener.Connection, selection: Selection, prefix: Prefix?) {
   spec reports = selection.chosen()
 
   // Each report is sent once, in order. If one is left out this fails, so no `end` follows.
-  claim before listener.Connection.send(_, bytes) {
-    reports.get(listener.Connection.send.calls.size) is some(report) and bytes == report.bytes
+  claim before send_report(_, bytes, wanted) {
+    reports.get(send_report.calls.size) is some(report)
+      and bytes == report.bytes
+      and wanted == prefix
   }
 
   claim if succeeds {
-    listener.Connection.send.calls.size == reports.size and listener.Connection.send never failed
+    send_report.calls.size == reports.size and listener.Connection.send never failed
   }
+
+  claim never uses listener.Connection.send except [send_report]
 
   tasks.limit_waits(
     reply_timeout,
     () => tasks.cancel_when(
       () => {
         for at in selection.first..selection.reports.size {
-          connection.send(selection.reports[at].value)
+          send_report(edit connection, selection.reports[at].value, prefix)
         }
       },
       () => selection.wait_until_outrun(),
@@ -62,13 +85,18 @@ fn send_reports(edit connection: listener.Connection, selection: Selection) {
 }
 
 pub fn handle_connection(edit connection: listener.Connection) {
-  // A reader is sent what the history gave for the count that it asked for.
+  // A reader is sent what the history gave for the count that it asked for, with the same command's
+  // prefix.
   claim before Archive.recent(count) {
-    last parse_command returned some(:recent(asked)) and count == asked
+    last parse_command returned some(:recent(asked, _)) and count == asked
   }
 
-  claim before send_reports(_, selection) {
+  claim before send_reports(_, selection, _) {
     last Archive.recent returned latest and selection == latest
+  }
+
+  claim before send_reports(_, _, prefix) {
+    last parse_command returned some(:recent(_, asked)) and prefix == asked
   }
 
   claim if succeeds { send_reports never failed }
@@ -78,7 +106,7 @@ pub fn handle_connection(edit connection: listener.Connection) {
 
   // Each `recent` is answered once, before the next command is read.
   claim before listener.Connection.read_line {
-    after parse_command returned some(:recent(_)) { send_reports returned _ }
+    after parse_command returned some(:recent(_, _)) { send_reports returned _ }
   }
 
   claim before send_reports { send_reports.calls.size + 1 == Archive.recent.calls.size }
@@ -93,7 +121,7 @@ pub fn handle_connection(edit connection: listener.Connection) {
     // A bad line closes the connection, since the client may be speaking some other protocol.
     command = parse_command(request) else return connection.send("error bad command\n")
     match command {
-      :recent(count) => send_reports(edit connection, Archive.recent(count))
+      :recent(count, prefix) => send_reports(edit connection, Archive.recent(count), prefix)
       :rejected => connection.send(tally_text(Intake.current_tally()))
     }
 
