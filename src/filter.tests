@@ -1,13 +1,17 @@
+import ./aggregator { Aggregator }
+import ./report as reports { Closed }
+
 fn runs_of(report: Str, prefix: Prefix) -> List<Text> {
-  (wanted_runs(report, prefix) else panic("it was interrupted")).map(run => run.utf8_lossy())
+  wanted_runs(report, prefix).map(run => Text(report[run.start..run.end]))
 }
 
-test "the heading is always kept, and neighboring lines make one run" {
-  report = "interval 7\ncounter a 1\ncounter b 2\ncounter b|#x 3\ngauge a 4\ngauge b 5\n"
-  expect runs_of(report, "a") == ["interval 7\ncounter a 1\n", "gauge a 4\n"]
-  expect runs_of(report, "b") == ["interval 7\n", "counter b 2\ncounter b|#x 3\n", "gauge b 5\n"]
-  expect runs_of(report, each("7", "2", "counter", "x", "*", "B", "aa")) == ["interval 7\n"]
-  expect runs_of("interval 7\n", "a") == ["interval 7\n"]
+test "the heading is always kept, and each type's matching lines make one run" {
+  heading = "interval 7\n"
+  report = heading + "counter a 1\ncounter b 2\ncounter b|#x 3\ngauge a 4\ngauge b 5\n"
+  expect runs_of(report, "a") == [heading, "counter a 1\n", "gauge a 4\n"]
+  expect runs_of(report, "b") == [heading, "counter b 2\ncounter b|#x 3\n", "gauge b 5\n"]
+  expect runs_of(report, each("7", "2", "counter", "x", "*", "B", "aa")) == [heading]
+  expect runs_of(heading, "a") == [heading]
 }
 
 test "a prefix is 1 to 602 visible ASCII characters" {
@@ -15,21 +19,65 @@ test "a prefix is 1 to 602 visible ASCII characters" {
   expect Prefix.of(each("", "a b", "a\u{7f}", "a\u{0}", "é", "n".repeat(603))) is none
 }
 
-fn long_report() -> Text { "interval 0\n" + "counter a 1\n".repeat(100_000) }
-
-test "a long search lets other tasks run, and its runs aren't cut where it gave way" {
-  report = long_report()
-  expect runs_of(report, "a") == [report]
-
-  // The search takes 19 turns, so it is canceled only if the other task gets five meanwhile.
-  runs = tasks.cancel_when(
-    () => wanted_runs(report, each("a", "b")),
-    () => for _ in 0..5 { _ = tasks.sleep(0s) },
-  )
-  expect runs is none
+// These fall on both sides of the marks in a printed name, which are `#`, `*`, `,` and `|`.
+table Letter | text: Str {
+  lowest     | "!"
+  hash       | "#"
+  star       | "*"
+  comma      | ","
+  plain      | "a"
+  highest    | "~"
 }
 
-test "a search that's past its deadline gives no answer" {
-  report = long_report()
-  expect tasks.limit_waits(0s, () => wanted_runs(report, "b")) is none
+type Word = List<Letter> where it.size <= 3
+
+fn spelled(word: Word) -> Text { word.map(letter => letter.text).join("") }
+
+table Kind | text: Str {
+  counter  | "c"
+  gauge    | "g"
+  timer    | "ms"
+  set      | "s"
+}
+
+data Sent { name: Word, kind: Kind, tags: Word }
+
+fn report_of(lines: [Sent]) -> Text {
+  var state = Aggregator.new(1s)
+  for sent in lines {
+    state.add_datagram("{spelled(sent.name)}:1|{sent.kind.text}|#{spelled(sent.tags)}")
+  }
+
+  contents = state.advance(1s) else panic("its time is up")
+  reports.render(Closed { contents, start: Moment.epoch(), end: Moment.epoch() })
+}
+
+fn printed_name(line: Str) -> Str { line.split(' ').get(1) else panic("it has a name") }
+
+// Tries the start of every printed name, both as it is and with one more character.
+fn check_against_every_line(report: Str) {
+  lines = report.split_inclusive('\n')
+  for name in lines.map(printed_name) {
+    for size in 0..=name.size {
+      for extra in ["", "|"] + Letter.all.map(letter => letter.text) {
+        prefix = Prefix.of(name[..size] + extra) else continue
+        matching = lines[1..].filter(line => printed_name(line).starts_with(prefix))
+        expect runs_of(report, prefix).join("") == lines[0] + matching.join("")
+      }
+    }
+  }
+}
+
+test "the search finds what going through every line would" (lines: List<Sent>) {
+  check_against_every_line(report_of(lines))
+}
+
+test "it does so where the names aren't listed in byte order" {
+  words: List<Word> = [[], [:plain], [:plain, :lowest], [:plain, :highest], [:plain, :comma, :star]]
+  var lines = List<Sent>()
+  for kind in Kind.all {
+    for name in words { lines.extend(words.map(tags => Sent { name, kind, tags })) }
+  }
+
+  check_against_every_line(report_of(lines))
 }

@@ -51,8 +51,10 @@ fn send_report(edit connection: listener.Connection, report: [u8], prefix: Prefi
   claim if succeeds { listener.Connection.send returned _ or prefix is not none }
 
   wanted = prefix else return connection.send(report)
-  runs = filter.wanted_runs(report, wanted) else fail listener.EndReason.aborted
-  for run in runs { connection.send(run) }
+
+  // A search may find too little to fill the connection, so sending it isn't sure to give way.
+  if tasks.sleep(0s) is not :woke { fail listener.EndReason.aborted }
+  for run in filter.wanted_runs(report, wanted) { connection.send(report[run.start..run.end]) }
 }
 
 fn send_reports(edit connection: listener.Connection, selection: Selection, prefix: Prefix?) {
