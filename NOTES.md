@@ -61,7 +61,8 @@ None.
 - A name gets a total even if it has only one series, so long as that's tagged. A gauge never does.
 - A total uses no quota and rejects no line. A counter's, or a timer's `count`, may pass ±10^20.
 - The history drops its oldest reports early if they'd pass 256 MiB, but always has the latest.
-- A command needs its line ending. One without it, or an HTTP request, gets no reply.
+- A command needs its line ending. One without it, or an HTTP request, gets no reply, unless its
+  line passes 859 bytes. `recent 1 HTTP/1.1` is a command, and not such a request.
 - Any run of white space separates a command's words, so it's never part of a PREFIX. A command may
   have 256 bytes, or 859 with a PREFIX, which is room for a space and the longest one.
 - A reader that finds every place taken gets `error too many readers`.

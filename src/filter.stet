@@ -1,8 +1,7 @@
 // Picks the lines of a report that a reader asked for by the start of their printed names.
 //
 // Datagrams are read on the same core, so this doesn't go through every line. It relies on the
-// order that report.stet prints them in, where the matching lines of each type are next to each
-// other.
+// order that report.stet prints them in, which keeps each type's matching lines together.
 
 // The longest printed name has 200 bytes, then `|#`, and then 400 bytes of tags.
 pub const max_prefix_size = 602

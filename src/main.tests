@@ -367,7 +367,7 @@ test "a prefix may end inside the tags" {
 test "a prefix matches only the start of a printed name, and no character is special" {
   with_similar_names(() => {
     expect undated(ask("recent 2 5")) == [first_heading, "counter 5xx 1", second_heading, "end"]
-    expect undated(ask("recent 2 {each("*", "counter", "hits|#route:/a", "HTTP/1.1")}"))
+    expect undated(ask("recent 2 {each("*", "counter", "hits|#route:/a")}"))
       == [first_heading, second_heading, "end"]
     expect ask("recent 0 hits") == "end\n"
   })
@@ -631,7 +631,9 @@ test "a bad command closes the connection" {
 }
 
 test "so does a bad prefix, a further word, or a prefix without a count" {
-  expect_bad_command("recent 1 {each("é", "a\u{7f}", "\u{0}", "n".repeat(603), "hits db")}")
+  expect_bad_command(
+    "recent 1 {each("é", "HTTP/é", "a\u{7f}", "\u{0}", "n".repeat(603), "hits db")}"
+  )
   expect_bad_command(concat(["recent 1 ", [0xff]]))
   expect_bad_command(each("recent hits", "recent -1 hits", "recent hits 1", "rejected hits"))
 }
@@ -641,6 +643,24 @@ test "a command may have 256 bytes, or 859 with a prefix" {
     each(("recent", 256), ("recent 1", 256), ("rejected", 256), ("recent 1 a", 859))
   with_server(() => { expect ask(command.pad_end(limit)).ends_with("end\n") })
   expect_bad_command(command.pad_end(limit + 1))
+}
+
+test "a first command is answered even if its prefix makes it look like HTTP" {
+  with_server(() => {
+    fire("HTTP/1.1.hits:1|c")
+    wait(10s)
+    expect undated(ask("recent 1 {each("HTTP/", "HTTP/1.1", "HTTP/1.1\r")}"))
+      == ["interval 0 accepted=1 rejected=0", "counter HTTP/1.1.hits 1", "end"]
+  })
+}
+
+test "an HTTP request gets no reply, even with a command in its body" {
+  with_server(() => {
+    request = "POST / HTTP/1.1\r\nHost: a\r\n\r\nrejected\n"
+    (sent, expected) = each((request, ""), ("recent\n" + request, "end\nerror bad command\n"))
+    reply = write_bytes("browser", sent, 1s)
+    expect reply.bytes() == expected and reply.is_closed()
+  })
 }
 
 test "a command that never ends is cut off" {

@@ -14,7 +14,10 @@ const max_command_size = max_plain_size + 1 + filter.max_prefix_size
 // A reply keeps its reports in memory after the history has dropped them, so it can't take forever.
 const reply_timeout = 60s
 
+// Without `http`, the listener would take `recent 1 HTTP/` for a web page's request, and hang up. A
+// real one still gets no further than its first line, which is a bad command.
 pub const options: listener.Options = listener.Options {
+  http: true,
   shutdown_timeout: 4s,
   files_per_connection: 0,
 }
@@ -31,6 +34,12 @@ fn parse_command(bytes: [u8]) -> Command? {
     ["rejected"] => :rejected
     else => none
   }
+}
+
+fn is_http_request(bytes: [u8]) -> Bool {
+  bytes.split(' ').list() is [method, _, version]
+    and method != "recent"
+    and version.starts_with("HTTP/")
 }
 
 fn tally_text(tally: Tally) -> Text {
@@ -116,12 +125,18 @@ pub fn handle_connection(edit connection: listener.Connection) {
     after Archive.recent returned _ { parse_command called }
   }
 
+  var is_first = true
   loop {
     connection.mark_idle()  // A shutdown doesn't wait for a connection that is between requests.
     request = connection.read_line(max_command_size)
 
     // A bad line closes the connection, since the client may be speaking some other protocol.
-    command = parse_command(request) else return connection.send("error bad command\n")
+    command = parse_command(request) else {
+      if is_first and is_http_request(request) { return }
+      return connection.send("error bad command\n")
+    }
+
+    is_first = false
     match command {
       :recent(count, prefix) => send_reports(edit connection, Archive.recent(count), prefix)
       :rejected => connection.send(tally_text(Intake.current_tally()))
