@@ -373,6 +373,16 @@ test "a prefix matches only the start of a printed name, and no character is spe
   })
 }
 
+test "readers who ask at once each get their own names" {
+  with_similar_names(() => {
+    commands = ["recent 2 hits", "recent 2 db", "recent 2", "recent 2 hits|*"]
+    alone = commands.map(command => ask(command))
+    simulate(only: [], () => {
+      expect tasks.map_index(4, i => ask(commands[i], "reader-{i}")) == alone
+    })
+  })
+}
+
 test "a prefix applies to its own command alone" {
   with_similar_names(() => {
     expect undated(ask("recent 1 hits")) == [second_heading, "gauge hits 7", "end"]
@@ -500,7 +510,7 @@ test "a reader that stops reading holds up nobody, and is cut off after a minute
   with_server(() => {
     fire_long_names()
     wait(10s)
-    stalled = write_bytes("stalled", "recent\n", 0s)
+    stalled = write_bytes("stalled", each("recent\n", "recent 1 n\n"), 0s)
 
     fire("hits:1|c")
     wait(10s)

@@ -272,14 +272,26 @@ table Ending | text: Str {
 
 type FewIntervals = List<List<Datagram>> where it.size <= 5
 
+// The reply's lines, with the dates left out of its headings.
 fn ask(command: Str) -> List<Text> {
-  write_bytes("reader", "{command}\n", 1s).bytes().utf8_lossy().lines().map(text => Text(text))
+  reply = write_bytes("reader", "{command}\n", 1s).bytes().utf8_lossy()
+  reply.lines().map(text => text.words().filter(word => not word.contains("=2027-")).join(" "))
+}
+
+const prefixes: List<Text> = [
+  "a", "B", "b", "a.", "a|", "a|#", "a|*", "a|#x!", "B|#x,", "a.b|#x,y:1", "0", "*", "set",
+]
+
+// A report's heading, and the lines whose second word starts with the prefix.
+fn shown_for(prefix: Str, lines: [Text]) -> List<Text> {
+  lines[..1] + lines[1..].filter(text => text.words().list()[1].starts_with(prefix))
 }
 
 test "every reply agrees with the model" (
   intervals: FewIntervals,
   ending: Ending,
   forget_after: Limit?,
+  pick: u8,
 ) with scenarios {
   var settings = "--udp 127.0.0.1:8125 --tcp 127.0.0.1:8090 --interval 30s --keep 3"
   if forget_after is some(limit) { settings.add(" --forget-after {limit}") }
@@ -300,10 +312,11 @@ test "every reply agrees with the model" (
       wait(30s)
       expect ask("rejected") == expected_tally(past.intervals.flatten())
       for count in [1, 2, 9] {
-        reply = ask("recent {count}")
-        undated =
-          reply.map(text => text.words().filter(word => not word.contains("=2027-")).join(" "))
-        expect undated == reports.last_items(min(count, 3)).flatten() + ["end"]
+        latest = reports.last_items(min(count, 3))
+        expect ask("recent {count}") == latest.flatten() + ["end"]
+        prefix = prefixes[(Int(pick) + number + count) % prefixes.size]
+        expect ask("recent {count} {prefix}")
+          == latest.flat_map(each => shown_for(prefix, each)) + ["end"]
       }
     }
   })
