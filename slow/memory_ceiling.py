@@ -18,6 +18,7 @@ INTERVAL_SECONDS = 11
 NAMES, TIMINGS, MEMBERS, TAGGED = 50_000, 5_000_000, 500_000, 10_000
 LARGEST_DATAGRAM = 65_507
 LONGEST_AMOUNT, LONGEST_TIMING = b"-99999999999999999999.999999", b"999999999999.999999"
+AHEAD_WITH_PREFIX = b"recent 1 ~\n" * 50 + b"rejected\n" * 150 + b"recent 100000 0\n" * 750
 
 
 def full_interval(size, is_spread, is_tagged):
@@ -104,11 +105,12 @@ def stall(commands):
 
 def renew(crowd):
     """Replaces a fifth of the crowd, so that nobody's minute runs out. A reader that sends commands
-    ahead costs the most, since the server buffers their replies."""
-    for _ in range(CROWD // 5):
+    ahead costs the most, since the server buffers their replies. Half of them stall on a prefix
+    that matches nearly every line."""
+    for i in range(CROWD // 5):
         if len(crowd) == CROWD:
             crowd.popleft().close()
-        crowd.append(stall(b"rejected\n" * 1500))
+        crowd.append(stall(b"rejected\n" * 1500 if i % 2 else AHEAD_WITH_PREFIX))
 
 
 @contextmanager

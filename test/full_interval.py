@@ -1,6 +1,7 @@
 #!/usr/bin/env python3
 """Fills every quota of one interval in the built server, with the longest names and members, and
-has many readers fetch its report at once. The argument `tagged` adds the longest tags."""
+has many readers fetch its report at once, and parts of it by prefix. The argument `tagged` adds the
+longest tags."""
 import os
 import socket
 import subprocess
@@ -158,6 +159,13 @@ def tagged_metrics():
         yield f"set {name(i)}|* 50000"
 
 
+def check_prefixes(reader, heading, metrics):
+    names, last = [line.split(" ", 2)[1] for line in metrics], name(NAMES - 1)
+    for prefix in ("0", "t", "t|*", "t|#00", "~", last[:-2], f"{name(1)}|", last + tags(NAMES - 1)):
+        matching = [line for line, printed in zip(metrics, names) if printed.startswith(prefix)]
+        assert list(reader.ask(f"recent 1 {prefix}")) == [heading, *matching], prefix
+
+
 def main():
     is_tagged = sys.argv[1:] == ["tagged"]
     datagrams = list(pack(tagged_lines() if is_tagged else untagged_lines()))
@@ -180,10 +188,19 @@ def main():
         accepted, rejected = 2 * NAMES + MEMBERS + TIMINGS, 6 if is_tagged else 4
         assert heading.endswith(f" accepted={accepted} rejected={rejected}"), heading
         assert metrics == expected
+        check_prefixes(reader, heading, metrics)
 
+        before_fetches = cpu_ticks(server.pid)
         with ThreadPoolExecutor(10) as pool:
             sizes = pool.map(lambda _: sum(1 for _ in Reader().ask("recent")), range(10))
         assert list(sizes) == [1 + len(expected)] * 10
+
+        # A search doesn't go through the report, so 200 cost less than those ten fetches.
+        before_searches = cpu_ticks(server.pid)
+        for i in range(200):
+            assert list(reader.ask(f"recent 1 {name(NAMES - 1 - i)}"))[0] == heading
+        searches, fetches = cpu_ticks(server.pid) - before_searches, before_searches - before_fetches
+        assert searches < fetches, (searches, fetches)
 
         server.terminate()
         assert server.wait(10) == 0

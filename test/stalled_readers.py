@@ -1,6 +1,7 @@
 #!/usr/bin/env python3
 """Has a new reader stall each second on a report of 10 MB, and checks that the built server frees
-what they hold, while it serves a reader that keeps up. The argument is for how many seconds."""
+what they hold, while it serves a reader that keeps up. Every other one has a prefix that matches
+all the lines. The argument is for how many seconds."""
 import os
 import socket
 import subprocess
@@ -68,18 +69,20 @@ def check_stalled_readers(pid):
     wait_until(lambda: ask(b"recent")[1:] == gauges, "the gauges weren't reported")
     stalled, started = [], monotonic()
     for second in range(1, SECONDS + 1):
-        stalled.append(request(b"recent"))
+        stalled.append(request(b"recent" if second % 2 else b"recent 1 0"))
         heading, *metrics = ask(b"recent")
         assert heading.startswith(b"interval ") and metrics == gauges, heading
         assert peak_bytes(pid) < MAX_BYTES, f"{peak_bytes(pid)} bytes after {second} seconds"
         sleep(max(0, started + second - monotonic()))
     print(f"the server's peak was {peak_bytes(pid) // 1_000_000} MB")
 
-    # The first reader has been cut off, and one that stalled for ten seconds hasn't.
+    # The first two readers have been cut off, and two that stalled for about ten seconds haven't.
     report = b"".join(gauges)
-    part = read_until_closed(stalled[0]).partition(b"\n")[2]
-    assert 0 < len(part) < len(report) and report.startswith(part), len(part)
-    assert read_reply(stalled[-10])[1:] == gauges
+    for reader in stalled[:2]:
+        part = read_until_closed(reader).partition(b"\n")[2]
+        assert 0 < len(part) < len(report) and report.startswith(part), len(part)
+    for reader in stalled[-10:-8]:
+        assert read_reply(reader)[1:] == gauges
 
 
 def main():
