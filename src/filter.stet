@@ -2,6 +2,7 @@
 //
 // Datagrams are read on the same core, so this doesn't go through every line. It relies on the
 // order that report.stet prints them in, which keeps each type's matching lines together.
+part filter_terms, filter_lemmas
 
 // The longest printed name has 200 bytes, then `|#`, and then 400 bytes of tags.
 pub const max_prefix_size = 602
@@ -14,28 +15,46 @@ pub data Run { start: Size, end: Size }
 
 // The line that has the byte at this position, without its LF.
 fn line_at(report: [u8], at: Size) -> [u8] {
+  proved require at < report.size
+  claim result == line_of(report, at) by { unfold line_of(report, at) }
+
   start = if report[..at].find_last('\n') is some(before) { before + 1 } else { 0 }
   report[start..at + report[at..].find_or_end('\n')]
 }
 
-fn kind_at(report: [u8], at: Size) -> [u8] { line_at(report, at).cut(' ').0 }
+fn kind_in(line: [u8]) -> [u8] {
+  claim result == word(line, 0) by { unfold word(line, 0) }
 
-fn name_at(report: [u8], at: Size) -> [u8] {
-  (line_at(report, at).cut(' ').1 else panic("a metric's line has a name")).cut(' ').0
+  line.cut(' ').0
+}
+
+fn name_in(line: [u8]) -> [u8] {
+  claim result == word(line, 1) by { unfold word(line, 1) }
+
+  (line.cut(' ').1 else panic("a metric's line has a name")).cut(' ').0
 }
 
 // A name's series stay together, so `a|#x` is listed before `a!`, though `|` is the higher byte.
 fn is_listed_before(printed: [u8], other: [u8]) -> Bool {
+  claim result == precedes(printed, other) by { unfold precedes(printed, other) }
+
   (bar, other_bar) = (printed.find_or_end('|'), other.find_or_end('|'))
   (printed[..bar], printed[bar..]) < (other[..other_bar], other[other_bar..])
 }
 
-// Returns the first position that fails the test, or `end`. Those that pass have to come first.
-inline fn skip_while(start: Size, end: Size, passes: fn(Size) -> Bool) -> Size {
+// Returns where the first line that fails the test starts, or `end`. It's a binary search, so the
+// lines that pass have to come first.
+inline fn skip_lines(report: [u8], start: Size, end: Size, passes: fn([u8]) -> Bool) -> Size {
+  proved require start <= end <= report.size
+
   var low = start, high = end
   while low < high {
+    invariant start <= low <= high <= end
+    invariant low == start or passes(line_at(report, low - 1))
+    invariant high == end or not passes(line_at(report, high))
+
     middle = low + (high - low) / 2
-    if passes(middle) { low = middle + 1 } else { high = middle }
+    if passes(line_at(report, middle)) { low = middle + 1 } else { high = middle }
   }
 
   low
@@ -44,13 +63,29 @@ inline fn skip_while(start: Size, end: Size, passes: fn(Size) -> Bool) -> Size {
 // Returns the report's heading, and then a run for each type that has matching lines. It copies no
 // text, since thousands of slow readers may each hold an answer.
 pub fn wanted_runs(report: [u8], prefix: Prefix) -> List<Run> {
+  // Nothing is moved or repeated.
+  claim are_apart(result, report)
+  claim if is_in_order(report) {
+    every i in 0..report.size { cover(result, i) == is_asked_for(report, prefix.bytes, i) }
+  }
+
   var at = (report.find('\n') else panic("a report has a heading")) + 1
   var runs: List<Run> = [Run { start: 0, end: at }]
   while at < report.size {
-    kind = kind_at(report, at)
-    kind_end = skip_while(at, report.size, each => kind_at(report, each) == kind)
-    start = skip_while(at, kind_end, each => is_listed_before(name_at(report, each), prefix))
-    end = skip_while(start, kind_end, each => name_at(report, each).starts_with(prefix))
+    invariant heading_size(report) <= at <= report.size and are_apart(runs, report)
+    invariant every run in runs { run.end <= at }
+    invariant if is_in_order(report) {
+      every i in 0..at { cover(runs, i) == is_asked_for(report, prefix.bytes, i) }
+    }
+
+    kind = kind_in(line_at(report, at))
+    kind_end = skip_lines(report, at, report.size, line => kind_in(line) == kind)
+    start = skip_lines(report, at, kind_end, line => is_listed_before(name_in(line), prefix))
+    end = skip_lines(report, start, kind_end, line => name_in(line).starts_with(prefix))
+    proof if is_in_order(report) {
+      search_is_exact(report, prefix.bytes, at, start, end, kind_end)
+    }
+
     if start < end { runs.push(Run { start, end }) }
     at = kind_end
   }

@@ -81,3 +81,16 @@ test "it does so where the names aren't listed in byte order" {
 
   check_against_every_line(report_of(lines))
 }
+
+// The proof of wanted_runs is only about reports that are in order, so it matters what that means.
+test "a real report is in order, and one in plain byte order isn't" {
+  set_max_claim_steps(100_000_000)
+  report = report_of([
+    Sent { name: [:plain], kind: :set, tags: [:plain] },
+    Sent { name: [:plain, :lowest], kind: :set, tags: [] },
+    Sent { name: [:plain], kind: :set, tags: [] },
+    Sent { name: [:highest], kind: :gauge, tags: [] },
+  ])
+  claim is_in_order(report.bytes)
+  claim not is_in_order("interval 0\nset a! 1\nset a|* 1\n".bytes)
+}

@@ -59,6 +59,19 @@ fn send_report(edit connection: listener.Connection, report: [u8], prefix: Prefi
 
   claim if succeeds { listener.Connection.send returned _ or prefix is not none }
 
+  // With one, just the runs that it asks for are sent, once each and in order.
+  claim before filter.wanted_runs(searched, wanted) { searched == report and prefix == wanted }
+  claim before listener.Connection.send(_, bytes) {
+    prefix is none
+      or last filter.wanted_runs returned runs
+        and runs.get(listener.Connection.send.calls.size) is some(run)
+        and report.slice(run.start, run.end) == bytes
+  }
+
+  claim if succeeds and prefix is not none {
+    last filter.wanted_runs returned runs and listener.Connection.send.calls.size == runs.size
+  }
+
   wanted = prefix else return connection.send(report)
 
   // A search may find too little to fill the connection, so sending it isn't sure to give way.
