@@ -16,27 +16,27 @@ pub data Run { start: Size, end: Size }
 // The line that has the byte at this position, without its LF.
 fn line_at(report: [u8], at: Size) -> [u8] {
   proved require at < report.size
-  claim result == line_of(report, at) by { unfold line_of(report, at) }
+  claim result == line_of(report, at)
 
   start = if report[..at].find_last('\n') is some(before) { before + 1 } else { 0 }
   report[start..at + report[at..].find_or_end('\n')]
 }
 
 fn kind_in(line: [u8]) -> [u8] {
-  claim result == word(line, 0) by { unfold word(line, 0) }
+  claim result == word(line, 0)
 
   line.cut(' ').0
 }
 
 fn name_in(line: [u8]) -> [u8] {
-  claim result == word(line, 1) by { unfold word(line, 1) }
+  claim result == word(line, 1)
 
   (line.cut(' ').1 else panic("a metric's line has a name")).cut(' ').0
 }
 
 // A name's series stay together, so `a|#x` is listed before `a!`, though `|` is the higher byte.
 fn is_listed_before(printed: [u8], other: [u8]) -> Bool {
-  claim result == precedes(printed, other) by { unfold precedes(printed, other) }
+  claim result == precedes(printed, other)
 
   (bar, other_bar) = (printed.find_or_end('|'), other.find_or_end('|'))
   (printed[..bar], printed[bar..]) < (other[..other_bar], other[other_bar..])
@@ -50,6 +50,8 @@ inline fn skip_lines(report: [u8], start: Size, end: Size, passes: fn([u8]) -> B
   var low = start, high = end
   while low < high {
     invariant start <= low <= high <= end
+
+    // So it ends between a line that passes and one that fails, which is all that the proof uses.
     invariant low == start or passes(line_at(report, low - 1))
     invariant high == end or not passes(line_at(report, high))
 
@@ -72,7 +74,7 @@ pub fn wanted_runs(report: [u8], prefix: Prefix) -> List<Run> {
   var at = (report.find('\n') else panic("a report has a heading")) + 1
   var runs: List<Run> = [Run { start: 0, end: at }]
   while at < report.size {
-    invariant heading_size(report) <= at <= report.size and are_apart(runs, report)
+    // The types before `at` are done.
     invariant every run in runs { run.end <= at }
     invariant if is_in_order(report) {
       every i in 0..at { cover(runs, i) == is_asked_for(report, prefix.bytes, i) }

@@ -4,8 +4,6 @@ part of filter
 proof fn starts_with_is_not_less(text: [u8], prefix: [u8]) {
   require text.starts_with(prefix)
   claim not (text < prefix)
-
-  less_past(text, prefix, prefix.size)
 }
 
 // In byte order, whatever is between a prefix and a text that starts with it does so too.
@@ -14,14 +12,7 @@ proof fn between_starts_with(prefix: [u8], middle: [u8], text: [u8]) {
   decreases prefix.size
   claim middle.starts_with(prefix)
 
-  if prefix.size > 0 {
-    less_past(middle, prefix, 0)
-    less_past(text, middle, 0)
-    prove middle.size > 0 and middle[0] == prefix[0]
-    less_past(middle, prefix, 1)
-    less_past(text, middle, 1)
-    between_starts_with(prefix[1..], middle[1..], text[1..])
-  }
+  if prefix.size > 0 { between_starts_with(prefix[1..], middle[1..], text[1..]) }
 }
 
 // How starting with a prefix looks once both are split at their first `|`.
@@ -46,18 +37,13 @@ proof fn matches_are_together(prefix: [u8], earlier: [u8], later: [u8]) {
   }
 
   split_prefix(later, prefix)
-  split_prefix(earlier, prefix)
-  (name, earlier_name, later_name) = (prefix.cut('|').0, earlier.cut('|').0, later.cut('|').0)
-  if later.starts_with(prefix) {
-    if name.size == prefix.size {
-      starts_with_is_not_less(later_name, prefix)
-      if not precedes(earlier, prefix) { between_starts_with(prefix, earlier_name, later_name) }
-    } else {
-      starts_with_is_not_less(later[name.size..], prefix[name.size..])
-      if not precedes(earlier, prefix) {
-        prove earlier_name == name
-        between_starts_with(prefix[name.size..], earlier[name.size..], later[name.size..])
-      }
+
+  // A prefix with a `|` fixes the name, and the same argument then applies to what follows it.
+  bar = prefix.cut('|').0.size
+  if later.starts_with(prefix) and bar < prefix.size {
+    starts_with_is_not_less(later[bar..], prefix[bar..])
+    if not precedes(earlier, prefix) {
+      between_starts_with(prefix[bar..], earlier[bar..], later[bar..])
     }
   }
 }
@@ -97,7 +83,5 @@ proof fn ordered_pair(report: [u8], prefix: [u8], at: Int, first: Int, last: Int
     earlier.starts_with(prefix)
   }
 
-  prove kind_of(report, first) == kind_of(report, at)
-  prove kind_of(report, last) == kind_of(report, at)
   matches_are_together(prefix, earlier, later)
 }
