@@ -18,7 +18,6 @@ INTERVAL_SECONDS = 11
 NAMES, TIMINGS, MEMBERS, TAGGED = 50_000, 5_000_000, 500_000, 10_000
 LARGEST_DATAGRAM = 65_507
 LONGEST_AMOUNT, LONGEST_TIMING = b"-99999999999999999999.999999", b"999999999999.999999"
-AHEAD_WITH_PREFIX = b"recent 1 ~\n" * 50 + b"rejected\n" * 150 + b"recent 100000 0\n" * 750
 
 
 def full_interval(size, is_spread, is_tagged):
@@ -105,12 +104,11 @@ def stall(commands):
 
 def renew(crowd):
     """Replaces a fifth of the crowd, so that nobody's minute runs out. A reader that sends commands
-    ahead costs the most, since the server buffers their replies. Half of them stall on a prefix
-    that matches nearly every line."""
-    for i in range(CROWD // 5):
+    ahead costs the most, since the server buffers their replies."""
+    for _ in range(CROWD // 5):
         if len(crowd) == CROWD:
             crowd.popleft().close()
-        crowd.append(stall(b"rejected\n" * 1500 if i % 2 else AHEAD_WITH_PREFIX))
+        crowd.append(stall(b"rejected\n" * 1500))
 
 
 @contextmanager
@@ -148,7 +146,7 @@ def check_memory(pid, shapes, largest):
         for datagrams in intervals:
             sleep(max(0, next_start + 0.1 - monotonic()))
             next_start += INTERVAL_SECONDS
-            holders.append(stall(b"recent 100000\n"))
+            holders.extend([stall(b"recent 100000\n"), stall(b"recent 100000 0\n")])
             sender.send(datagrams, next_start)
             renew(crowd)
             while len(os.listdir(f"/proc/{pid}/fd")) < len(crowd):
