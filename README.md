@@ -76,6 +76,8 @@ A command is one line, and each reply ends with the line `end`. Any other line g
 
 - `recent N` gives up to N of the latest finished intervals, oldest first. `recent` gives one. A
   percentile is the smallest sample that at least that share of the samples are at or below.
+- `recent N PREFIX` gives the same, less the metric lines whose printed name doesn't start with
+  PREFIX. That's 1 to 602 visible ASCII characters, and none of them is special, not even `*`.
 - `rejected` gives the tally since the server started: `lines accepted=6 rejected=1`, and then a
   line for each reason, such as `rejected malformed 1`.
 
@@ -83,6 +85,15 @@ A tagged series is printed as `NAME|#TAGS`. A counter, timer or set name that ha
 total, `NAME|*`, over all its series, including the untagged one. A counter's is their sum. A
 timer's sums their counts, and takes its other figures from all their samples together. A set's
 counts each member once. Gauges get no total, since levels needn't add up.
+
+A printed name is a line's second word, so the prefix `hits|*` picks only that name's totals, and
+`hits|#` only its tagged series. `hits` picks all of those, and `hits.x` too. Every heading is sent,
+even if none of its lines match, and no figure changes. For the interval in "Running it",
+`recent 1 hits|*` gives:
+
+    interval 0 start=2027-01-06T09:00:00.000Z end=2027-01-06T09:00:10.000Z accepted=6 rejected=1
+    counter hits|* 35
+    end
 
 **A total leaves out rejected lines.** If a runaway tag, such as a user's id, takes a name past its
 10,000 series, the lines for further series are missing from its total too. So check the report's
@@ -162,6 +173,9 @@ From a closed interval to a reader:
   there's no room for it.
 - `recent N` sends the latest N of those, or all if there are fewer, oldest first and once each.
   If one can't be sent, no `end` follows.
+- `recent N PREFIX` takes the same reports, and sends only parts of each, unchanged, in order and
+  once each. If a report lists each type's lines together and in order of name and tags, those parts
+  are just its heading and the lines that match. That reports do so is only tested.
 - The history says that a reply is too late just when over 256 MiB has been finished since it began.
   Cutting it off then, and freeing what it held, is only tested.
 
@@ -172,9 +186,9 @@ intervals passing 2^63. Running out of memory or a failed UDP socket can.
 
 Besides what's named above: the options and starting up, waking when a quiet interval ends, an
 interval's dates, reading commands, printing the tally, ending a reply, the time limits on readers,
-that neither a slow reader nor printing holds up the rest, that a long history costs a reader no
-more memory, that a forgotten series' memory is freed, and that lines are still read while printing
-is behind.
+that neither a slow reader nor printing holds up the rest, that a long history or a large match
+costs a reader no more memory, that a prefix's lines are found without going through the report,
+that a forgotten series' memory is freed, and that lines are still read while printing is behind.
 
 The tests compare reports and the whole server's replies with a slow model, race senders and readers
 on a simulated network, and make printing fall behind. Scripts fill every quota in the built
