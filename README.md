@@ -132,63 +132,71 @@ The history has up to 256 MiB of reports, and all stalled replies together anoth
 
 ## What's proved
 
+The proofs start once a datagram has been read. One that the system drops, as it may in a burst, is
+in no report and no tally.
+
 From a datagram's bytes to the open interval:
 
 - A line is read just as "Sending" says, and no other line is accepted. Its number and rate are
-  their exact values, rounded once. The limit of 10^12 on a timing is only tested.
+  their exact values, rounded once. That a timing has to be from 0 to 10^12 is only tested.
 - Two accepted lines of one type and name share a series just when they have the same tags, in any
-  order. Those are printed once each, in byte order.
+  order. The series has each tag once, in byte order.
 - A datagram's lines take effect in order. A good one is accepted whatever is beside it, unless it
   would pass a quota or overflow.
-- An accepted line changes its own series as the first table says, and no other. Its rounded value
-  is scaled to the nearest millionth, and exactly when the rate is exactly one in n, as 0.1 is.
+- An accepted line changes its own series as the first table says, and no other. Dividing by its
+  rate is right to the nearest millionth, and is exact if the rate is exactly one in n, as 0.1 is.
 - An accepted line for a gauge starts its count of quiet intervals again, and no other line does.
 - A rejected line changes no metric, and is tallied once, under a reason that's true of it.
-- Each datagram that's read is added once, to the interval that the steady clock then falls in.
+- Each datagram that's read is added once, to the interval that the server's clock is then in.
 - Lines come in no other way, and the server sends nothing over UDP.
 
 From one interval to the next:
 
-- Every line counts in exactly one interval, so the intervals' `accepted` and `rejected` add up to
-  the tally's. No interval is opened twice, and none that has a line is skipped.
+- Every line that's read counts in exactly one interval. So the tally's `accepted` and `rejected`
+  are the sums over all intervals, including the open one and those that the history has dropped.
+- No interval is opened twice, and none that has a line is skipped.
 - A new interval has no counters, timers or sets. It has the last one's gauges at the same levels,
   except for just those that have now had `--forget-after` quiet intervals in a row. Without that
-  option it has them all. A skipped interval isn't counted.
+  option it has them all. An interval that the server skipped isn't a quiet one.
 - An interval stays within its quotas, including each name's 10,000 tagged series.
 
 From a closed interval to a reader:
 
-- Each closed interval is offered once to the printer's queue, by the call that waits for room. Each
-  one that comes out of the queue is printed and added to the history once, unless `print` gives up.
-  The collector puts no time limit on either step. That the queue passes them all on, in order, and
-  that `print` gives up only at a shutdown, is only tested.
+- Each closed interval is queued for printing once. Each that leaves the queue is added to the
+  history once, as a report, unless printing gives up. That the queue passes them all on in order,
+  and that printing gives up only at a shutdown, is only tested.
 - A timer's minimum, maximum and percentiles are timings that it got, at the right ranks, and its
-  mean is right to the nearest millionth. A printed number reads back as the same value. Putting
-  each figure in its place in a report is only tested.
+  mean is right to the nearest millionth. A printed number reads back as the same value.
 - A total is taken over all of its name's series: their exact sum, all their samples, or each of
   their members once. An accepted line changes it as the first table says, whatever its tags, and
-  changes no other total. Which names get a total, and the order of a report's lines, is only
-  tested.
-- The history has the latest reports, in order, and stays within its limits. It drops one only if
-  there's no room for it.
+  changes no other total.
+- The history has the latest reports, in order. It drops one only to stay within `--keep` reports
+  and 256 MiB, and never drops the newest.
 - `recent N` sends the latest N of those, or all if there are fewer, oldest first and once each.
   If one can't be sent, no `end` follows.
-- `recent N PREFIX` takes the same reports, and sends only parts of each, unchanged, in order and
-  once each. If a report lists each type's lines together and in order of name and tags, those parts
-  are just its heading and the lines that match. That reports do so is only tested.
-- The history says that a reply is too late just when over 256 MiB has been finished since it began.
-  Cutting it off then, and freeing what it held, is only tested.
+- `recent N PREFIX` sends parts of the same reports, unchanged, in order and once each. Those parts
+  are just the heading and the lines that match, so long as the report's lines are in order.
+- A reply is due to be cut off just when the reports finished since it began total over 256 MiB.
+  That it's then cut off, and its memory freed, is only tested.
+
+**Putting a report together is only tested.** That covers giving every series a line, choosing which
+names get a total, putting each name and figure in its place, and the order of the lines.
+Reading a command, including its N and PREFIX, is only tested too.
 
 No overflow or bad index in this program's own code can stop it, short of a count of lines or
 intervals passing 2^63. Running out of memory or a failed UDP socket can.
 
 ## What's only tested
 
-Besides what's named above: the options and starting up, waking when a quiet interval ends, an
-interval's dates, reading commands, printing the tally, ending a reply, the time limits on readers,
-that neither a slow reader nor printing holds up the rest, that a long history or a large match
-costs a reader no more memory, that a prefix's lines are found without going through the report,
-that a forgotten series' memory is freed, and that lines are still read while printing is behind.
+Besides what's named above:
+
+- The options and starting up, waking when a quiet interval ends, and an interval's dates.
+- That the largest datagrams are read, and that lines are still read while printing is behind.
+- Printing the tally, ending a reply, and the time limits on readers.
+- That neither a slow reader nor printing holds up the rest, and that a prefix's lines are found
+  without going through the report.
+- That a long history or a large match costs a reader no more memory, and that a forgotten series'
+  memory is freed.
 
 The tests compare reports and the whole server's replies with a slow model, race senders and readers
 on a simulated network, and make printing fall behind. Scripts fill every quota in the built
