@@ -213,6 +213,18 @@ test "bad tags cost only their own lines" {
   })
 }
 
+test "a container's id is ignored" {
+  with_server(() => {
+    fire("a:1|c|#env:prod|c:83c0a99c\na:1|c|c:other|@0.5|#env:prod\na:4|c|c:")
+    fire("a:1|c|@0.1|c:é x|#env:prod\na:1|c|c:x|c:y\na:1|c|e:x\na:1|c:x")
+    wait(10s)
+    expect latest_metrics() == ["counter a 4", "counter a|#env:prod 13", "counter a|* 17"]
+    tally = ask("rejected")
+    expect tally.starts_with("lines accepted=4 rejected=3\nrejected malformed 2\n")
+    expect tally.lines().has("rejected bad_type 1")
+  })
+}
+
 // Gives a counter all the tagged series that it may have.
 fn fire_users(name: Str) {
   for batch in 0..5 {
