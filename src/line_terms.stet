@@ -21,21 +21,22 @@ spec fn means(value: [u8], kind: [u8], rate: Int, event: Event) -> Bool {
   }
 }
 
-// Whether the fields are VALUE and TYPE, and then at most one rate and one list of tags.
-spec fn is_well_formed(fields: [[u8]]) -> Bool {
-  match fields {
-    [_, _] => true
-    [_, _, only] => only.starts_with("@") or only.starts_with("#")
-    [_, _, first, second] => first.starts_with("@") and second.starts_with("#")
-      or first.starts_with("#") and second.starts_with("@")
-    else => false
-  }
+spec fn are_extras(fields: [[u8]]) -> Bool {
+  (every field in fields { field.starts_with("@") or field.starts_with("#") or field.starts_with("c:") })
+    and fields.count(field => field.starts_with("@")) <= 1
+    and fields.count(field => field.starts_with("#")) <= 1
+    and fields.count(field => field.starts_with("c:")) <= 1
 }
+
+// Whether the fields are VALUE and TYPE, and then at most one rate, one list of tags and one
+// container's id.
+spec fn is_well_formed(fields: [[u8]]) -> Bool { fields.size >= 2 and are_extras(fields[2..]) }
 
 // What follows this mark, in the field after the type that starts with it.
 spec fn marked(fields: [[u8]], mark: u8) -> [u8]? {
   if fields.size > 2 and fields[2].first() == mark { return fields[2][1..] }
   if fields.size > 3 and fields[3].first() == mark { return fields[3][1..] }
+  if fields.size > 4 and fields[4].first() == mark { return fields[4][1..] }
   none
 }
 
@@ -43,8 +44,8 @@ spec fn rate_in(fields: [[u8]]) -> Int? {
   if marked(fields, '@') is some(rate) { amount.written_rate(rate) } else { full_rate }
 }
 
-// Whether the bytes are `NAME:VALUE|TYPE`, perhaps with `|@RATE` and `|#TAGS`, and stand for this
-// line.
+// Whether the bytes are `NAME:VALUE|TYPE`, perhaps with `|@RATE`, `|#TAGS` and `|c:ID`, and stand
+// for this line. ID has no part in what it stands for.
 pub spec fn spells(bytes: [u8], input: Line) -> Bool {
   name = input.name.bytes
   if not is_name(name) or not bytes.starts_with(name + [':']) { return false }

@@ -40,6 +40,8 @@ table TimerType | text: Str {
 table Junk        | text: Str       | reason: Str {
   no_type         | "a:1"           | "malformed"
   tagged_twice    | "a:1|s|#x|#x"   | "malformed"
+  two_containers  | "a:1|c|c:x|c:x" | "malformed"
+  other_field     | "a:1|c|e:x"     | "malformed"
   no_name         | ":1|c"          | "bad_name"
   meter           | "a:1|m"         | "bad_type"
   no_number       | "a:x|g"         | "bad_value"
@@ -64,16 +66,28 @@ table Tags | suffix: Str | printed: Str {
 // These are in the order that a report lists them.
 const printed_tags: List<Text> = ["|#x", "|#x!", "|#x,y:1"]
 
-data Target { name: Name, tags: Tags, is_rate_last: Bool }
+table Container | suffix: Str {
+  absent        | ""
+  empty         | "|c:"
+  hashed        | "|c:83c0a99c"
+  odd           | "|c:@0.5 #é"
+}
+
+// The order of a line's rate, tags and container's id.
+table Order | places: [Int; 3] {
+  rtc       | [0, 1, 2]
+  rct       | [0, 2, 1]
+  trc       | [1, 0, 2]
+  tcr       | [1, 2, 0]
+  crt       | [2, 0, 1]
+  ctr       | [2, 1, 0]
+}
+
+data Target { name: Name, tags: Tags, container: Container, order: Order }
 
 fn Target.line(self, value_and_type: Str, sampling: Sampling) -> Text {
-  extras = if @is_rate_last {
-    @tags.suffix + sampling.suffix
-  } else {
-    sampling.suffix + @tags.suffix
-  }
-
-  "{@name.text}:{value_and_type}{extras}"
+  extras = [sampling.suffix, @tags.suffix, @container.suffix]
+  "{@name.text}:{value_and_type}{@order.places.map(at => extras[at]).join("")}"
 }
 
 // Whether the line counts towards the figures with this label. A total takes no notice of tags.
