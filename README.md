@@ -38,8 +38,9 @@ leave the option off.
 
 ## Sending
 
-A datagram has any number of lines, each `NAME:VALUE|TYPE`. After that a line may have `|@RATE`,
-`|#TAGS`, or both in either order.
+A datagram has any number of lines, each `NAME:VALUE|TYPE`. After that a line may have one each of
+`|@RATE`, `|#TAGS` and `|c:ID`, in any order. ID is a container's id, which is any bytes other than
+`|`, or none. It's ignored, so it's no part of a series.
 
 | Type | What a line does | In the next interval |
 |-|-|-|
@@ -57,7 +58,7 @@ tallied under one of these reasons, and the rest of its datagram still counts.
 
 | Reason | The line |
 |-|-|
-| `malformed` | Lacks a field, or has an extra one, such as a second rate or list of tags |
+| `malformed` | Lacks a field, or has an extra one, such as a second rate, list of tags or id |
 | `bad_name` | Has a name that isn't 1 to 200 visible ASCII characters, or contains `\|` |
 | `bad_type` | Has another type |
 | `bad_value` | Has no number within ±10^20, timing from 0 to 10^12, or member of 1 to 200 bytes |

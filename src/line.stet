@@ -1,4 +1,5 @@
-// Reads one StatsD line: `name:value|type`, and then perhaps `|@rate` and `|#tags` in either order.
+// Reads one StatsD line: `name:value|type`, and then perhaps `|@rate`, `|#tags` and `|c:id` in any
+// order.
 part line_terms
 
 import ./amount { Amount, Rate, full_rate }
@@ -39,22 +40,34 @@ fn parse_name(bytes: [u8]) -> Str? {
   bytes.utf8()
 }
 
-// The fields that may follow the type, without their `@` and `#`.
-data Extras { rate: [u8]? = none, tags: [u8]? = none }
+// The fields that may follow the type, without their `@` and `#`. A container's id is ignored.
+data Extras { rate: [u8]? = none, tags: [u8]? = none, has_container: Bool = false }
 
 fn split_extras(bytes: [u8]) -> Extras fails Rejection {
-  (first, after_first) = bytes.cut('|')
-  second = after_first else {
-    if first.strip_prefix("@") is some(rate) { return Extras { rate } }
-    return Extras { tags: first.strip_prefix("#") else fail :malformed }
+  spec fields = bytes.parts('|')
+  claim succeeds == are_extras(fields)
+  claim if succeeds { result.are_those_in(fields) }
+  claim if fails reason { reason == :malformed }
+
+  var extras = Extras {}
+  spec var done = 0
+  for field in bytes.split('|') {
+    invariant 0 <= done <= fields.size and _rest.remaining() == fields[done..]
+    invariant are_extras(fields[..done]) and extras.are_those_in(fields[..done])
+
+    spec done += 1
+    if field.strip_prefix("@") is some(rate) and extras.rate is none {
+      extras.rate = rate
+    } else if field.strip_prefix("#") is some(tags) and extras.tags is none {
+      extras.tags = tags
+    } else if field.starts_with("c:") and not extras.has_container {
+      extras.has_container = true
+    } else {
+      fail :malformed
+    }
   }
 
-  if second.has('|') { fail :malformed }
-  (rate, tags) = if first.starts_with("@") { (first, second) } else { (second, first) }
-  Extras {
-    rate: rate.strip_prefix("@") else fail :malformed,
-    tags: tags.strip_prefix("#") else fail :malformed,
-  }
+  extras
 }
 
 fn parse_rate(field: [u8]?) -> Rate fails Rejection {

@@ -19,13 +19,13 @@ test "any other name is rejected" {
   expect parse("{name}:1|c") fails :bad_name
 }
 
-test "only a rate and tags may follow the type" {
+test "only a rate, tags and a container's id may follow the type" {
   expect parse(each("hits:1|c|@", "hits:1|c|@0", "hits:1|c|@2")) fails :bad_rate
   expect parse(
-    each("hits:1|c|", "hits:1|c|0.1", "hits:1|c|c:abc", "hits:1|c|@1|@1")
+    each("hits:1|c|", "hits:1|c|0.1", "hits:1|c|e:abc", "hits:1|c|@1|@1")
   ) fails :malformed
   expect parse(
-    "hits:1|c|{each("#a|#b", "#|#", "#a|", "|#a", "#a|c:abc", "@1|#a|@1", "#a|@1|#a", "#a|@1|")}"
+    "hits:1|c|{each("#a|#b", "#|#", "#a|", "|#a", "#a|e:abc", "@1|#a|@1", "#a|@1|#a", "#a|@1|")}"
   ) fails :malformed
 }
 
@@ -35,6 +35,13 @@ test "a rate and tags may come in either order" {
   expect parse("hits:1|c|{each("#", "#,", "#|@1")}") == parse("hits:1|c")
   expect parse("hits:1|c|#@0.5")
     == Line { name: "hits", tags: "@0.5", event: :count(one, full_rate) }
+}
+
+test "a line may have one container's id, which changes nothing" {
+  (before, after) = each(("", ""), ("|#a", "|@0.5"), ("", "|@0.5|#a"), ("|#a|@0.5", ""))
+  with_id = "hits:1|c{before}|c:{each("", "83c0a99c", "@0.1", "#b", "é x")}{after}"
+  expect parse(with_id) == parse("hits:1|c{before}{after}")
+  expect parse("{with_id}|{each("c:", "c:x", "c", "C:x", "")}") fails :malformed
 }
 
 test "a line is rejected for its tags only if the rest of it is good" {

@@ -22,7 +22,9 @@ spec fn means(value: [u8], kind: [u8], rate: Int, event: Event) -> Bool {
 }
 
 spec fn are_extras(fields: [[u8]]) -> Bool {
-  (every field in fields { field.starts_with("@") or field.starts_with("#") or field.starts_with("c:") })
+  (every field in fields {
+    field.starts_with("@") or field.starts_with("#") or field.starts_with("c:")
+  })
     and fields.count(field => field.starts_with("@")) <= 1
     and fields.count(field => field.starts_with("#")) <= 1
     and fields.count(field => field.starts_with("c:")) <= 1
@@ -32,12 +34,20 @@ spec fn are_extras(fields: [[u8]]) -> Bool {
 // container's id.
 spec fn is_well_formed(fields: [[u8]]) -> Bool { fields.size >= 2 and are_extras(fields[2..]) }
 
-// What follows this mark, in the field after the type that starts with it.
+// What follows this mark, in the first of the extras that starts with it.
+spec fn marked_extra(extras: [[u8]], mark: u8) -> [u8]? {
+  at = try extras.find_where(field => field.first() == mark)
+  extras[at][1..]
+}
+
 spec fn marked(fields: [[u8]], mark: u8) -> [u8]? {
-  if fields.size > 2 and fields[2].first() == mark { return fields[2][1..] }
-  if fields.size > 3 and fields[3].first() == mark { return fields[3][1..] }
-  if fields.size > 4 and fields[4].first() == mark { return fields[4][1..] }
-  none
+  if fields.size > 2 { marked_extra(fields[2..], mark) } else { none }
+}
+
+spec fn Extras.are_those_in(self, fields: [[u8]]) -> Bool {
+  @rate == marked_extra(fields, '@')
+    and @tags == marked_extra(fields, '#')
+    and @has_container == fields.any(field => field.starts_with("c:"))
 }
 
 spec fn rate_in(fields: [[u8]]) -> Int? {

@@ -203,7 +203,7 @@ test "a set's total counts each member once" {
 test "bad tags cost only their own lines" {
   with_server(() => {
     long = "t".repeat(400)
-    lists = ["x y", "é", "{long},u", "x|#y", "x|c:abc", "{long},{long}"]
+    lists = ["x y", "é", "{long},u", "x|#y", "x|e:abc", "{long},{long}"]
     fire(lists.map(list => "a:1|c|#{list}").join("\n"))
     wait(10s)
     expect latest_metrics() == ["counter a|#{long} 1", "counter a|* 1"]
