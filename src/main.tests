@@ -599,13 +599,20 @@ test "a reader may stall for most of a minute if few reports go by" {
   })
 }
 
-test "a reader is disconnected after a minute of silence, and no sooner" {
-  with_server(() => {
-    expect ask("recent") == "end\n"
-    wait(58s)
-    expect not write_bytes("reader", "", 1s).is_closed()
-    wait(2s)
-    expect write_bytes("reader", "", 1s).is_closed()
+// Whether a reader that has been answered, and is then silent for this long, is answered again.
+fn outlasts_silence(silence: Duration) -> Bool {
+  expect ask("recent 0") == "end\n"
+  wait(silence)
+  reply = write_bytes("reader", "recent 0\n", 1s)
+  expect reply.bytes() == if reply.is_closed() { "" } else { "end\n" }
+  not reply.is_closed()
+}
+
+test "a reader may be silent for a minute and an interval, and no longer" {
+  (options, limit) = each(("--interval 1m", 120s), ("", 70s))
+  with_server(options, () => {
+    expect outlasts_silence(limit - 1s)
+    expect not outlasts_silence(limit + 1s)
   })
 }
 
