@@ -616,6 +616,17 @@ test "a reader may be silent for a minute and an interval, and no longer" {
   })
 }
 
+type Seconds = Int where 1 <= it <= 3600
+
+test "a reader that polls once an interval keeps its place, whatever the interval" (
+  seconds: Seconds,
+) {
+  with_server("--interval {seconds}s", () => {
+    for lateness in [0s, 200ms, 59s] { expect outlasts_silence(1s * seconds + lateness) }
+    expect not outlasts_silence(1s * seconds + 61s)
+  })
+}
+
 test "commands that arrive together are answered in order" {
   with_server(() => {
     fire("hits:1|c")
