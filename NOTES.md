@@ -66,7 +66,7 @@ None.
 - Any run of white space separates a command's words, so it's never part of a PREFIX. A command may
   have 256 bytes, or 859 with a PREFIX, which is room for a space and the longest one.
 - A reader that finds every place taken gets `error too many readers`.
-- A reader is disconnected after a minute of silence, or if one reply takes over a minute to send.
-- A reply is also cut off as soon as the reports that have been finished since it began total more
-  than 256 MiB, whether or not its reader is reading. Either way the connection is reset, and
-  there's no `end`. Those reports count in full, whatever the reply's PREFIX.
+- A reply is cut off if it takes over a minute to send, or as soon as the reports that have been
+  finished since it began total more than 256 MiB, whether or not its reader is reading. Either way
+  the connection is reset, and there's no `end`. Those reports count in full, whatever the reply's
+  PREFIX.

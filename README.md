@@ -104,6 +104,9 @@ A reply is cut off if it takes over a minute, or as soon as the reports that hav
 since it began total more than 256 MiB. The connection is then closed with no `end`, so use a reply
 only once you have its `end`.
 
+A reader may be silent for a minute plus `--interval`, so it can keep its connection and poll once
+an interval. After that it's disconnected.
+
 ## Limits
 
 - Nothing is saved across a restart: not the history, the open interval, the gauges or the tally.

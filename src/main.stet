@@ -49,7 +49,7 @@ fn main() {
     has_listened = listener.serve(
       tcp.host,
       tcp.port,
-      talk.options,
+      talk.options(interval),
       port => Console.line("listening on {tcp.line_with_port(port)}"),
       connection => talk.handle_connection(edit connection),
       talk.send_goodbye,

@@ -2,7 +2,7 @@
 import net
 import tasks
 import server/listener
-import ./aggregator { Intake, Tally }
+import ./aggregator { Intake, Length, Tally }
 import ./filter { Prefix }
 import ./history { Archive, Selection }
 import ./line { Rejection }
@@ -16,10 +16,13 @@ const reply_timeout = 60s
 
 // Without `http`, the listener would take `recent 1 HTTP/` for a web page's request, and hang up. A
 // real one still gets no further than its first line, which is a bad command.
-pub const options: listener.Options = listener.Options {
-  http: true,
-  shutdown_timeout: 4s,
-  files_per_connection: 0,
+pub fn options(interval: Length) -> listener.Options {
+  listener.Options {
+    http: true,
+    idle_timeout: interval + 1m,  // A reader may poll once an interval.
+    shutdown_timeout: 4s,
+    files_per_connection: 0,
+  }
 }
 
 type Command = recent(count: Size, prefix: Prefix?) | rejected

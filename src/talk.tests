@@ -18,12 +18,13 @@ fn finish_one_each_second(batches: [Batch]) {
 
 // The listener ends a connection that uses more memory than it was told to expect.
 fn serve(take kept: History, later: [Batch] = []) -> u8 {
-  limits = tasks.Limits { ..options.limits, memory: options.memory_per_connection }
+  usual = options(1s)
+  limits = tasks.Limits { ..usual.limits, memory: usual.memory_per_connection }
   with Intake = Aggregator.new(1s), Archive = take kept {
     _ = listener.serve(
       "127.0.0.1",
       8090,
-      listener.Options { ..options, limits },
+      listener.Options { ..usual, limits },
       port => Console.line("listening on 127.0.0.1:{port}"),
       connection => handle_connection(edit connection),
       send_goodbye,
