@@ -703,6 +703,20 @@ test "an HTTP request gets no reply, even with a command in its body" {
   })
 }
 
+const tls_hello: [u8; 10] = [0x16, 0x03, 0x01, 0x00, 0x05, 0x01, 0x00, 0x0a, 0x01, 0x03]
+
+test "nor does a long one, or a TLS hello with an LF in it" {
+  with_server(() => {
+    long_request = "GET /{"a".repeat(900)} HTTP/1.1\r\n"
+    reply = write_bytes("browser", each(long_request.bytes, tls_hello[..]), 1s)
+    expect reply.bytes().is_empty() and reply.is_closed()
+  })
+}
+
+test "other capitals and other long lines are still bad commands" {
+  expect_bad_command(each("RECENT 1", "a".repeat(900), "A".repeat(900), " /", "Get /", "GET  /"))
+}
+
 test "a command that never ends is cut off" {
   with_server(() => {
     reply = write_bytes("reader", "recent" + " ".repeat(900), 1s)
