@@ -713,6 +713,27 @@ test "nor does a long one, or a TLS hello with an LF in it" {
   })
 }
 
+type Capital = u8 where 'A' <= it <= 'Z'
+type Method = List<Capital> where not it.is_empty()
+type Padding = Int where 0 <= it <= 2000
+
+test "no connection that begins as HTTP or TLS is answered, however it goes on or is split" (
+  method: Method?,
+  padding: Padding,
+  rest: [u8],
+  split: u8,
+) {
+  start = if method is some(letters) { concat([letters, " /"]) } else { copy tls_hello[..2] }
+  sent = concat([start, "a".repeat(padding), rest, each("", "\nrejected\n")])
+  at = Int(split) % start.size
+  with_server(() => {
+    early = write_bytes("browser", sent[..at], 1s)
+    expect early.bytes().is_empty() and not early.is_closed()
+    reply = write_bytes("browser", sent[at..], 1s)
+    expect reply.bytes().is_empty() and reply.is_closed()
+  })
+}
+
 test "other capitals and other long lines are still bad commands" {
   expect_bad_command(each("RECENT 1", "a".repeat(900), "A".repeat(900), " /", "Get /", "GET  /"))
 }
