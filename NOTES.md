@@ -61,11 +61,14 @@ None.
 - A name gets a total even if it has only one series, so long as that's tagged. A gauge never does.
 - A total uses no quota and rejects no line. A counter's, or a timer's `count`, may pass ±10^20.
 - The history drops its oldest reports early if they'd pass 256 MiB, but always has the latest.
-- A command needs its line ending. One without it, or an HTTP request, gets no reply, unless its
-  line passes 859 bytes. `recent 1 HTTP/1.1` is a command, and not such a request.
+- A command needs its line ending. One without it gets no reply, unless it passes 859 bytes.
+- A connection that begins with capital letters, a space and `/`, or with the bytes 0x16 0x03, is
+  closed with no reply as soon as those have come. Capitals aren't waited on past 859 bytes.
+- So is one whose first line is any other HTTP request line of up to 859 bytes. `recent 1 HTTP/1.1`
+  is a command, and not such a request.
 - Any run of white space separates a command's words, so it's never part of a PREFIX. A command may
   have 256 bytes, or 859 with a PREFIX, which is room for a space and the longest one.
-- A reader that finds every place taken gets `error too many readers`.
+- A connection that finds every place taken gets `error too many readers`, before any of it is read.
 - A reply is cut off if it takes over a minute to send, or as soon as the reports that have been
   finished since it began total more than 256 MiB, whether or not its reader is reading. Either way
   the connection is reset, and there's no `end`. Those reports count in full, whatever the reply's

@@ -73,7 +73,8 @@ tallied under one of these reasons, and the rest of its datagram still counts.
 ## Reading
 
 A command is one line, and each reply ends with the line `end`. Any other line gets
-`error bad command`, and the connection is closed.
+`error bad command`, and the connection is closed. A connection that begins as HTTP or TLS is closed
+with no reply.
 
 - `recent N` gives up to N of the latest finished intervals, oldest first. `recent` gives one. A
   percentile is the smallest sample that at least that share of the samples are at or below.

@@ -713,6 +713,13 @@ test "nor does a long one, or a TLS hello with an LF in it" {
   })
 }
 
+test "nor does a request that begins some other way" {
+  with_server(() => {
+    reply = write_bytes("browser", "{each("OPTIONS *", "get /")} HTTP/1.1\r\n", 1s)
+    expect reply.bytes().is_empty() and reply.is_closed()
+  })
+}
+
 type Capital = u8 where 'A' <= it <= 'Z'
 type Method = List<Capital> where not it.is_empty()
 type Padding = Int where 0 <= it <= 2000
@@ -740,7 +747,7 @@ test "other capitals and other long lines are still bad commands" {
 
 test "a command that never ends is cut off" {
   with_server(() => {
-    reply = write_bytes("reader", "recent" + " ".repeat(900), 1s)
+    reply = write_bytes("reader", each("recent" + " ".repeat(900), "A".repeat(900)), 1s)
     expect reply.bytes() == "error bad command\n"
     expect reply.is_closed()
   })
@@ -749,6 +756,7 @@ test "a command that never ends is cut off" {
 test "a shutdown doesn't wait for an idle reader" {
   with_server(() => {
     expect ask("rejected").ends_with("end\n")
+    expect not write_bytes("new reader", "", 1s).is_closed()
     since = checkpoint()
     send_sigterm()
     expect since.exit_codes() == [0]

@@ -14,8 +14,8 @@ const max_command_size = max_plain_size + 1 + filter.max_prefix_size
 // A reply keeps its reports in memory after the history has dropped them, so it can't take forever.
 const reply_timeout = 60s
 
-// Without `http`, the listener would take `recent 1 HTTP/` for a web page's request, and hang up. A
-// real one still gets no further than its first line, which is a bad command.
+// Without `http`, the listener would take `recent 1 HTTP/` for a web page's request, and hang up.
+// So handle_connection turns real ones away itself.
 pub fn options(interval: Length) -> listener.Options {
   listener.Options {
     http: true,
@@ -39,6 +39,22 @@ fn parse_command(bytes: [u8]) -> Command? {
   }
 }
 
+const capitals = ascii_set_where(byte => byte is 'A'..='Z')
+
+// Waits only until the first bytes settle it, and consumes none of them.
+fn begins_as_http_or_tls(edit connection: listener.Connection) -> Bool {
+  loop {
+    start = connection.buffered()
+    method_size = start.skip(0, capitals)
+    mark: [u8] = if method_size > 0 { " /" } else { "\u{16}\u{3}" }
+    rest = start[method_size..]
+    if rest.starts_with(mark) { return true }
+    if not mark.starts_with(rest) or start.size > max_command_size { return false }
+    connection.fill_buffer()
+  }
+}
+
+// This finds the requests that begin some other way, such as `OPTIONS * HTTP/1.1`.
 fn is_http_request(bytes: [u8]) -> Bool {
   bytes.split(' ').list() is [method, _, version]
     and method != "recent"
@@ -141,9 +157,11 @@ pub fn handle_connection(edit connection: listener.Connection) {
     after Archive.recent returned _ { parse_command called }
   }
 
+  connection.mark_idle()  // A shutdown doesn't wait for a connection that is between requests.
+  if begins_as_http_or_tls(edit connection) { return }
+
   var is_first = true
   loop {
-    connection.mark_idle()  // A shutdown doesn't wait for a connection that is between requests.
     request = connection.read_line(max_command_size)
 
     // A bad line closes the connection, since the client may be speaking some other protocol.
@@ -159,6 +177,7 @@ pub fn handle_connection(edit connection: listener.Connection) {
     }
 
     connection.send("end\n")
+    connection.mark_idle()
   }
 }
 
