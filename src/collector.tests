@@ -1,6 +1,7 @@
 // A scene's work takes no time, so its printing never falls behind. These tests slow it down.
 import fake_net
 import sim
+import sockets { Datagrams }
 import ./aggregator { Aggregator }
 import ./amount { one }
 import ./history { History }
@@ -124,4 +125,84 @@ test "a gauge is in just its quiet reports, however many intervals are skipped" 
   expect every at, level in levels {
     if at <= forget_after { level == 7 * one } else { level is none }
   }
+}
+
+// A system that drops this many datagrams at each of these times. Its count wraps, as Linux's does.
+type Lossy { bursts: List<(Moment, Int)> }
+
+fn Lossy.dropped_by(self, moment: Moment) -> Int {
+  @bursts.sum(((at, size)) => if at < moment { size } else { 0 })
+}
+
+Lossy is Datagrams {
+  fn get_option(self, _socket: net.Socket, what: sockets.SocketOption) -> Datagrams.get_option {
+    expect what == :dropped
+    :ok(:number(@dropped_by(Clock.now()) % (1 << 32)))
+  }
+
+  forward open,
+    set_option,
+    bind,
+    connect,
+    listen,
+    accept,
+    local_address,
+    accept_sender,
+    set_permissions,
+    join_multicast,
+    leave_multicast,
+    send,
+    send_path,
+    receive,
+    reply_from,
+    receive_local
+}
+
+fn dropped_in(closed: Closed) -> Int {
+  [heading] = report.render(closed).lines() else panic("it has no metric")
+  count = heading.cut_text(" accepted=0 rejected=0 dropped=").1 else return 0
+  expect count != "0"
+  count.to_int() else panic("a bad count")
+}
+
+table Burst | size: Int {
+  single    | 1
+  large     | 97_480
+  huge      | 1_400_000_000
+}
+
+type Bursts = List<(Tenths, Burst)> where it.size <= 12
+
+// Four huge bursts make the count wrap. They're far enough apart for no heading to have that many.
+test "each dropped datagram is in one heading, however printing falls behind" (
+  bursts: Bursts,
+  printing: Delays,
+) {
+  sim.set_max_delay(0ms)
+  socket = net.listen_udp("127.0.0.1", 8125)
+  var lossy = Lossy { bursts: [] }, at = Clock.now() - 50ms
+  for (gap, burst) in bursts {
+    at += 100ms * gap
+    lossy.bursts.push((at, burst.size))
+    at += 3s
+  }
+
+  with Datagrams = copy lossy {
+    tasks.cancel_when(
+      () => { _ = tasks.sleep(2m) },
+      () => collect(socket, closed => {
+        _ = tasks.sleep(100ms * printing[Delivered.all().size % printing.size])
+        Delivered.note(closed)
+      }),
+    )
+  }
+
+  // By the end of each report, every drop so far is counted, and no later one.
+  var counted = 0
+  for closed in Delivered.all() {
+    counted += dropped_in(closed)
+    expect counted == lossy.dropped_by(closed.end)
+  }
+
+  expect counted == lossy.dropped_by(Clock.now())
 }
