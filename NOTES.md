@@ -22,6 +22,7 @@ None.
 10. A total is what its accepted lines would have given without their tags, limits aside.
 11. A reply to `recent N PREFIX` is just what `recent N` would have given, less the metric lines
     whose printed name doesn't start with PREFIX. No line is changed, moved or repeated.
+12. No dropped datagram is counted twice, or as accepted or rejected.
 
 ## Other rules that a user would notice
 - Intervals are numbered from 0, and timed from the server's start by the steady clock. They aren't
@@ -29,7 +30,9 @@ None.
 - If the server is suspended or too busy to read for a whole interval, that number is skipped.
 - If printing falls behind, the server stops reading until one more report is done, and then reads
   for the rest of the interval that it's in. It drops no interval in which it read a line.
-- A datagram that the system drops before the server reads it is neither accepted nor rejected.
+- Drops while an interval was skipped are in the next heading. So are those from a time when the
+  system couldn't tell, if it can again. The tally has `unknown` just while its last answer was that.
+- The system's count of drops wraps, so 2^32 drops between two closings go unseen.
 - Lines end with LF or CR LF, which the last may leave off. Empty lines aren't counted.
 - Each type has its own names, so a counter and a gauge may share one.
 - `ms`, `h` and `d` are one type, so they share their series and quotas.

@@ -81,7 +81,11 @@ with no reply.
 - `recent N PREFIX` gives the same, less the metric lines whose printed name doesn't start with
   PREFIX. That's 1 to 602 visible ASCII characters, and none of them is special, not even `*`.
 - `rejected` gives the tally since the server started: `lines accepted=6 rejected=1`, and then a
-  line for each reason, such as `rejected malformed 1`.
+  line for each reason, such as `rejected malformed 1`. Last comes `datagrams dropped=N`, which is
+  the sum over all closed intervals, or `unknown` if the system can't tell, as only Linux can.
+
+If the system dropped any of the server's datagrams between the closing of the previous interval and
+the closing of this one, the heading ends with ` dropped=N`. N counts datagrams, and not their lines.
 
 A tagged series is printed as `NAME|#TAGS`. A counter, timer or set name that has one also gets a
 total, `NAME|*`, over all its series, including the untagged one. A counter's is their sum. A
@@ -97,9 +101,14 @@ even if none of its lines match, and no figure changes. For the interval in "Run
     counter hits|* 35
     end
 
-**A total leaves out rejected lines.** If a runaway tag, such as a user's id, takes a name past its
-10,000 series, the lines for further series are missing from its total too. So check the report's
-`rejected`, and the tally, before you trust a total.
+**A total leaves out rejected lines and dropped datagrams.** So before you trust one, check the
+heading's `rejected` and `dropped`, and the tally, whose `dropped` mustn't be `unknown`.
+
+- If a runaway tag, such as a user's id, takes a name past its 10,000 series, the lines for further
+  series are missing from its total too.
+- The system drops datagrams when the server can't read them in time, as in a burst or while it's
+  suspended. The end of a very large interval can cause drops too, which are in the next heading.
+- Losses on the network aren't seen. A datagram that never reaches the machine is in no count.
 
 A reply is cut off if it takes over a minute, or as soon as the reports that have been finished
 since it began total more than 256 MiB. The connection is then closed with no `end`, so use a reply
@@ -137,8 +146,8 @@ The history has up to 256 MiB of reports, and all stalled replies together anoth
 
 ## What's proved
 
-The proofs start once a datagram has been read. One that the system drops, as it may in a burst, is
-in no report and no tally.
+The proofs start once a datagram has been read. For those that are dropped, they start from the
+system's own count.
 
 From a datagram's bytes to the open interval:
 
@@ -159,6 +168,8 @@ From one interval to the next:
 
 - Every line that's read counts in exactly one interval. So the tally's `accepted` and `rejected`
   are the sums over all intervals, including the open one and those that the history has dropped.
+- Each drop in the system's count is added to the tally once, and to the interval that's closing, so
+  long as fewer than 2^32 come between two closings. No drop is counted as a line.
 - No interval is opened twice, and none that has a line is skipped.
 - A new interval has no counters, timers or sets. It has the last one's gauges at the same levels,
   except for just those that have now had `--forget-after` quiet intervals in a row. Without that
@@ -188,8 +199,8 @@ From a closed interval to a reader:
 names get a total, putting each name and figure in its place, and the order of the lines.
 Reading a command, including its N and PREFIX, is only tested too.
 
-No overflow or bad index in this program's own code can stop it, short of a count of lines or
-intervals passing 2^63. Running out of memory or a failed UDP socket can.
+No overflow or bad index in this program's own code can stop it, short of a count of lines, drops
+or intervals passing 2^63. Running out of memory or a failed UDP socket can.
 
 ## What's only tested
 

@@ -11,13 +11,21 @@ pub shared port Intake = Aggregator {
   advance,
   skip_to,
   add_datagram,
+  count_drops,
   current_tally,
 }
 
 pub type Length = Duration where 1s <= it <= 1h, "must be from 1s to 1h"
 
-// How many lines have been accepted and rejected since the server started.
-pub data Tally { accepted: Int = 0, rejected: Int = 0, reasons: Map<Rejection, Int> = Map() }
+// How many lines have been accepted and rejected since the server started, and how many datagrams
+// the system dropped in the intervals that have closed.
+pub data Tally {
+  accepted: Int = 0,
+  rejected: Int = 0,
+  reasons: Map<Rejection, Int> = Map(),
+  dropped: Int = 0,
+  are_drops_known: Bool = true,
+}
 
 pub type Aggregator {
   length: Length,
@@ -130,6 +138,32 @@ pub fn Aggregator.add_datagram(edit self, datagram: [u8]) {
     if not bytes.is_empty() { @add_line(bytes) }
     spec states += [self]
   }
+}
+
+// Takes the system's count of all the datagrams that it has dropped, or none if it can't tell, and
+// returns how many of those are new. That count wraps round.
+pub fn Aggregator.count_drops(edit self, system_count: u32?) -> u32 {
+  // The tally catches up with the true number, so no drop is missed or counted twice.
+  claim every total: Int {
+    if system_count == total % (1 << 32)
+        and 0 <= old @tally.dropped <= total < old @tally.dropped + (1 << 32) {
+      @tally.dropped == total
+    }
+  }
+
+  claim @tally.dropped == old @tally.dropped + result
+  claim @tally.are_drops_known == (system_count is not none)
+  claim if system_count is none { result == 0 }
+
+  // No drop is counted as a line.
+  claim identical(@open, old @open) and @closed == old @closed and @has_options_of(old self)
+  claim identical(@tally.reasons, old @tally.reasons) and @tally.accepted == old @tally.accepted
+
+  @tally.are_drops_known = system_count is not none
+  count = system_count else return 0
+  fresh = u32.wrap(i128(count) - @tally.dropped)
+  @tally.dropped = @tally.dropped.checked_add(fresh) else panic("2^63 drops would take millennia")
+  fresh
 }
 
 pub fn Aggregator.current_tally(self) -> Tally {

@@ -54,3 +54,10 @@ test "a line that's over a limit costs only itself too" {
   reasons = Map<Rejection, Int>.of_pairs([(:too_many_names, 1), (:overflow, 1)])
   expect state.current_tally() == Tally { accepted: 3, rejected: 2, reasons }
 }
+
+test "drops are counted on when the system's count wraps, or is missing for a while" {
+  var state = Aggregator.new(10s)
+  counts: List<u32?> = [5, 5, none, 4_294_967_295, 2]
+  expect counts.map(count => state.count_drops(count)) == [5, 0, 0, 4_294_967_290, 3]
+  expect state.current_tally() == Tally { dropped: 4_294_967_298 }
+}

@@ -3,6 +3,7 @@
 import cores
 import net
 import queue
+import sockets { Datagrams }
 import tasks
 import ./aggregator { Intake }
 import ./history { Archive }
@@ -23,6 +24,12 @@ fn read_datagram(socket: net.Socket, edit datagram: List<u8>, time_left: Duratio
     :ok(_, _) | :timed_out | :canceled | :refused => {}
     :closed | :malformed => panic("the UDP socket failed")
   }
+}
+
+// The system's count of the socket's dropped datagrams, if it keeps one.
+fn system_drops(socket: net.Socket) -> u32? {
+  :ok(:number(count)) = Datagrams.get_option(socket, :dropped) else return none
+  u32.of(count)
 }
 
 // One task both reads lines and closes intervals, so a late timer can't put a line in the wrong
@@ -77,6 +84,25 @@ fn receive(
     queue.put.calls.size == Intake.advance.calls.count(call => call.result is some(some(_)))
   }
 
+  // Each has the drops that were counted as it closed, and no others are counted.
+  claim before queue.put<Closed>(_, closed) {
+    after Intake.advance returned _ { Intake.count_drops called }
+      and last Intake.count_drops returned fresh
+      and closed.dropped == fresh
+  }
+
+  claim before Intake.count_drops(count) {
+    last system_drops returned latest
+      and count == latest
+      and (count is none
+        or last Intake.advance returned some(_)
+          and after Intake.advance returned _ { system_drops called }
+          and after Intake.count_drops returned _ { Intake.advance called })
+  }
+
+  // If the system can't tell, the tally says so from the start.
+  if system_drops(socket) is none { _ = Intake.count_drops(none) }
+
   started = Clock.monotonic()
   var start_date = Clock.now(), datagram = List<u8>()
   datagram.reserve(max_datagram_size + 1)  // Spare room makes receiving twice as fast.
@@ -89,9 +115,10 @@ fn receive(
 
     now = Clock.monotonic() - started
     if Intake.advance(now) is some(contents) {
+      dropped = Intake.count_drops(system_drops(socket))
       (start, end) = Intake.span_of(contents.number)
       start_date = corrected(start_date, Clock.now() - (Clock.monotonic() - started))
-      closed = Closed { contents, start: start_date + start, end: start_date + end }
+      closed = Closed { contents, start: start_date + start, end: start_date + end, dropped }
       _ = queue.put(unpublished, closed)  // This only gives up at a shutdown.
 
       // The wait may have outlasted the new interval. Closing that too would report it as quiet,

@@ -205,4 +205,5 @@ test "each dropped datagram is in one heading, however printing falls behind" (
   }
 
   expect counted == lossy.dropped_by(Clock.now())
+  expect Intake.current_tally() == aggregator.Tally { dropped: counted }
 }

@@ -1,5 +1,6 @@
 // These tests run the real main on a simulated network and clock, so a wait takes no time and a
 // race can be repeated.
+import sockets { Datagrams }
 import tasks
 import time
 import server/scenarios {
@@ -209,7 +210,9 @@ test "bad tags cost only their own lines" {
     expect latest_metrics() == ["counter a|#{long} 1", "counter a|* 1"]
     tally = ask("rejected")
     expect tally.starts_with("lines accepted=1 rejected=5\nrejected malformed 2\n")
-    expect tally.ends_with("\nrejected bad_tags 3\nrejected too_many_series 0\nend\n")
+    expect tally.ends_with(
+      "\nrejected bad_tags 3\nrejected too_many_series 0\ndatagrams dropped=0\nend\n"
+    )
   })
 }
 
@@ -652,9 +655,21 @@ test "the tally has each line of a partly bad datagram" {
       rejected too_many_members 0
       rejected bad_tags 0
       rejected too_many_series 0
+      datagrams dropped=0
       end
 
       """
+  })
+}
+
+test "if the system can't tell what it drops, the tally says so and the server carries on" {
+  for _ in 0..2 { Datagrams.get_option.answer_next(:failed(:absent)) }
+  with_server(() => {
+    expect ask("rejected").ends_with("\ndatagrams dropped=unknown\nend\n")
+    fire("hits:1|c")
+    wait(10s)
+    expect undated(ask("recent")) == ["interval 0 accepted=1 rejected=0", "counter hits 1", "end"]
+    expect ask("rejected").ends_with("\ndatagrams dropped=unknown\nend\n")
   })
 }
 

@@ -251,7 +251,7 @@ fn expected_tally(lines: [Sent]) -> List<Text> {
 
   for quota in ["names", "timings", "members"] { reply.push("rejected too_many_{quota} 0") }
   reply.push("rejected bad_tags {reasons.count(each => each == "bad_tags")}")
-  reply + ["rejected too_many_series 0", "end"]
+  reply + ["rejected too_many_series 0", "datagrams dropped=0", "end"]
 }
 
 type Datagram = List<Sent>

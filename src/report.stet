@@ -6,14 +6,17 @@ import ./series { Family, Metrics }
 import ./timer { Timing }
 import ./totals
 
-// An interval that has ended, with the dates that it covers.
-pub data Closed { contents: Interval, start: Moment, end: Moment }
+// An interval that has ended, with the dates that it covers, and how many datagrams the system has
+// dropped since the one before it closed.
+pub data Closed { contents: Interval, start: Moment, end: Moment, dropped: u32 = 0 }
 
 fn add_heading(edit text: Text, closed: Closed) {
   contents = closed.contents
   text.add("interval {contents.number}")
   text.add(" start={time.format_ms(closed.start)} end={time.format_ms(closed.end)}")
-  text.add(" accepted={contents.accepted} rejected={contents.rejected}\n")
+  text.add(" accepted={contents.accepted} rejected={contents.rejected}")
+  if closed.dropped > 0 { text.add(" dropped={closed.dropped}") }
+  text.add("\n")
 }
 
 fn describe_timer(count: Sum, timings: [Timing]) -> Text {

@@ -67,7 +67,8 @@ fn tally_text(tally: Tally) -> Text {
     text.add("rejected {reason.name} {tally.reasons.get(reason) else 0}\n")
   }
 
-  text
+  dropped = if tally.are_drops_known { "{tally.dropped}" } else { "unknown" }
+  text + "datagrams dropped={dropped}\n"
 }
 
 fn send_report(edit connection: listener.Connection, report: [u8], prefix: Prefix?) {

@@ -177,12 +177,13 @@ def main():
         assert server.stdout.readline().startswith(b"listening"), "the server didn't start"
         reader = Reader()
         send_all(datagrams, reader)
-        assert list(reader.ask("rejected"))[-5:] == [
+        assert list(reader.ask("rejected"))[-6:] == [
             "rejected too_many_names 2",
             "rejected too_many_timings 1",
             "rejected too_many_members 1",
             f"rejected bad_tags {int(is_tagged)}",
             f"rejected too_many_series {int(is_tagged)}",
+            "datagrams dropped=0",
         ]
         heading, *metrics = wait_for_report(reader, server.pid)
         accepted, rejected = 2 * NAMES + MEMBERS + TIMINGS, 6 if is_tagged else 4
