@@ -184,31 +184,45 @@ fn gauge_line(wanted: Str, past: Past) -> Text? {
   "gauge {wanted} {decimal_text(try level)}"
 }
 
+// A timing, and how many millionths of an event it stands for.
+data Timed { millionths: Int, events: Int }
+
 // The nearest whole number, where a tie goes to the even one.
-fn average(timings: [Int]) -> Int {
-  below = timings.sum() / timings.size
-  twice_left_over = timings.sum() % timings.size * 2
-  is_tie = twice_left_over == timings.size
-  if twice_left_over > timings.size or is_tie and below % 2 == 1 { below + 1 } else { below }
+fn average(timings: [Timed]) -> Int {
+  events = timings.sum(each => each.events)
+  var total: i128 = 0
+  for each in timings { total += i128(each.millionths) * each.events }
+  below = Int(total / events)
+  twice_left_over = total % events * 2
+  if twice_left_over > events or twice_left_over == events and below % 2 == 1 {
+    below + 1
+  } else {
+    below
+  }
+}
+
+fn events_up_to(top: Int, timings: [Timed]) -> Int {
+  timings.sum(each => if each.millionths <= top { each.events } else { 0 })
 }
 
 fn timer_line(wanted: Str, lines: [Sent]) -> Text? {
-  var count = 0, timings = List<Int>()
+  var timings = List<Timed>()
   for sent in lines {
     if sent is :time(target, value, sampling, _) and target.counts_in(wanted) {
-      count += sampling.events
-      timings.push(value.millionths)
+      timings.push(Timed { millionths: value.millionths, events: sampling.events })
     }
   }
 
+  values = timings.map(each => each.millionths)
+  count = timings.sum(each => each.events)
   var text = "timer {wanted} count={decimal_text(count)} samples={timings.size}"
-  text.add(" min={decimal_text(try timings.min())}")
+  text.add(" min={decimal_text(try values.min())}")
   for percent in [50, 90, 95, 99] {
-    covering = timings.filter(top => 100 * timings.count(t => t <= top) >= percent * timings.size)
+    covering = values.filter(top => 100 * events_up_to(top, timings) >= percent * count)
     text.add(" p{percent}={decimal_text(try covering.min())}")
   }
 
-  "{text} max={decimal_text(try timings.max())} mean={decimal_text(average(timings))}"
+  "{text} max={decimal_text(try values.max())} mean={decimal_text(average(timings))}"
 }
 
 fn set_line(wanted: Str, lines: [Sent]) -> Text? {
