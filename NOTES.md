@@ -10,12 +10,12 @@ None.
    `--forget-after N`, and for good without it. Counters, timers and sets start again empty.
 4. A bad line costs only itself. It changes no metric, it's in the tally, and the good lines of its
    datagram still count.
-5. A timer's percentile is a timing that was really sent, at the right rank, and a set counts each
-   member once.
+5. A timer's percentile is a timing that was really sent, at the right rank by weight, and a set
+   counts each member once.
 6. An application never waits. The server sends it nothing, and a slow reader doesn't hold up its
    lines.
-7. Nothing that anyone sends, tags included, or leaves unread, stops the server or takes it past
-   4 GB of memory, with any options, when it's started as README.md says.
+7. Nothing that anyone sends, with any tags and any mix of rates, or leaves unread, stops the server
+   or takes it past 4 GB of memory, with any options, when it's started as README.md says.
 8. A reply that ends with `end` is whole.
 9. Two accepted lines share a series exactly when they have the same type, name and tags, in any
    order. Each series is a metric of its own under the rules above.
@@ -52,7 +52,7 @@ None.
 - A gauge is forgotten when its last quiet interval ends. Its place is free from the start of the
   next, and a later line makes it anew. Finished reports and the tally don't change.
 - A rate on a gauge or a set has to be valid, and changes nothing.
-- A timer's percentiles and mean weigh every sample alike, whatever its rate.
+- A sample's weight is just what it adds to `count`, so it's rounded to the nearest millionth.
 - A mean or a scaled value that's halfway between two millionths goes to the even one. A number
   that's written halfway between them goes away from 0.
 - A value is rounded before it's scaled, so 0.0000004 adds 0 at any rate.

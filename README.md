@@ -46,7 +46,7 @@ A datagram has any number of lines, each `NAME:VALUE|TYPE`. After that a line ma
 |-|-|-|
 | `c` | Adds VALUE ÷ RATE to a counter | Gone |
 | `g` | Sets a gauge, or moves it if VALUE starts with `+` or `-` | Keeps its level, unless it's forgotten |
-| `ms`, `h` or `d` | Gives a timer a sample, and adds 1 ÷ RATE to its `count` | Gone |
+| `ms`, `h` or `d` | Gives a timer a sample that weighs 1 ÷ RATE, and adds that to its `count` | Gone |
 | `s` | Adds VALUE to a set | Gone |
 
 TAGS is a list with commas between, such as `env:prod,canary`. A tag is visible ASCII other than `,`
@@ -77,7 +77,8 @@ A command is one line, and each reply ends with the line `end`. Any other line g
 with no reply.
 
 - `recent N` gives up to N of the latest finished intervals, oldest first. `recent` gives one. A
-  percentile is the smallest sample that at least that share of the samples are at or below.
+  percentile is the smallest sample that at least that share of the weight is at or below, and
+  `mean` is the weighted average.
 - `recent N PREFIX` gives the same, less the metric lines whose printed name doesn't start with
   PREFIX. That's 1 to 602 visible ASCII characters, and none of them is special, not even `*`.
 - `rejected` gives the tally since the server started: `lines accepted=6 rejected=1`, and then a
@@ -181,7 +182,8 @@ From a closed interval to a reader:
 - Each closed interval is queued for printing once. Each that leaves the queue is added to the
   history once, as a report, unless printing gives up. That the queue passes them all on in order,
   and that printing gives up only at a shutdown, is only tested.
-- A timer's minimum, maximum and percentiles are timings that it got, at the right ranks, and its
+- A timer's `count` is the sum of its samples' weights, in a series and in a total. Its minimum,
+  maximum and percentiles are timings that it got, at the right ranks by weight, and its weighted
   mean is right to the nearest millionth. A printed number reads back as the same value.
 - A total is taken over all of its name's series: their exact sum, all their samples, or each of
   their members once. An accepted line changes it as the first table says, whatever its tags, and

@@ -34,7 +34,7 @@ def full_interval(size, is_spread, is_tagged):
         series = i % (NAMES if is_spread or i < NAMES else TAGGED if is_tagged else 1)
         yield b"%s:%s|s%s" % (name(series), long(i), tags(series))
 
-    # A list of 129 timings has just doubled.
+    # A list of 129 timings has just doubled. No two of them have the same rate.
     if is_spread:
         busy = [(b"%x" % i, b"|#t" * is_tagged) for i in range(TIMINGS // 129 - NAMES // 129)]
     else:
@@ -43,7 +43,7 @@ def full_interval(size, is_spread, is_tagged):
         yield b"%s:%s|ms|@3e-18%s" % (name(i), LONGEST_TIMING, tags(i))
     for i in range(TIMINGS - NAMES + len(busy)):
         busy_name, busy_tags = busy[i % len(busy)]
-        yield b"%s:%d|ms%s" % (busy_name, i * 7919 % 1000, busy_tags)
+        yield b"%s:%d|ms|@%de-9%s" % (busy_name, i * 7919 % 1000, 1 + i, busy_tags)
 
 
 def largest_report():

@@ -15,8 +15,8 @@ pub type Sum = i128 where -max_sum <= it <= max_sum
 const max_sum = max_amount * 1_000_000_000_000
 
 // The fraction of events that were sampled, in parts of `full_rate`.
-pub type Rate = i128 where 1 <= it <= full_rate
-pub const full_rate: i128 = 1_000_000_000_000_000_000
+pub type Rate = Int where 1 <= it <= full_rate
+pub const full_rate = 1_000_000_000_000_000_000
 
 // Clients print floats in their language's own way, such as `1e-05`. No float needs more than this.
 type Exponent = Int where -999 <= it <= 999
@@ -91,6 +91,7 @@ pub fn scale(value: Amount, rate: Rate) -> Amount? {
   claim if result is some(estimate) { is_scaled(estimate, value, rate) }
   claim if -max_amount * rate <= value * full_rate <= max_amount * rate { result is not none }
 
+  proof quotient_fits(value.abs() * full_rate, rate)
   Amount.of(try value.mul_div(full_rate, rate, :half_even))
 }
 

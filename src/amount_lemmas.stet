@@ -95,3 +95,9 @@ proof fn fraction_reads_back(sign: [u8], whole: Int, fraction: Int, places: Int)
   // The digits have the right value, so all that's left is the sign.
   sign_reads_back(sign, mantissa, magnitude)
 }
+
+proof fn quotient_fits(product: Int, rate: Rate) {
+  claim if 0 <= product <= max_amount * rate {
+    product / rate < max_amount or product / rate == max_amount and product % rate == 0
+  }
+}

@@ -4,7 +4,7 @@ part interval_terms
 import ./amount { Amount, Rate, full_rate, max_amount }
 import ./line { Line, Rejection }
 import ./series { Metrics }
-import ./timer { Timer, Timing }
+import ./timer { Sample, Timer, Timing }
 
 // The most that one interval holds. Each kind of metric has its own `names`, so gauges, which
 // outlast it, can't crowd out the rest.
@@ -41,7 +41,7 @@ pub type Interval {
 }
   claim @quotas.hold_for(@counters) and @quotas.hold_for(@gauges)
   claim @quotas.hold_for(@timers) and @quotas.hold_for(@sets)
-  claim @timing_count == @timers.sum(entry => entry.timings.size) <= @quotas.timings
+  claim @timing_count == @timers.sum(entry => entry.samples.size) <= @quotas.timings
   claim @member_count == @sets.sum(members => members.size) <= @quotas.members
 
 pub fn Interval.new(quotas: Quotas = Quotas {}) -> Interval { Interval { quotas } }
@@ -141,14 +141,13 @@ fn Interval.time(edit self, name: Str, tags: Str, timing: Timing, rate: Rate) fa
 
   @quotas.admit(name, tags, @timers)
   if @timing_count >= @quotas.timings { fail :too_many_timings }
+  sample = Sample { timing, rate }
   if edit @timers.get(name, tags) is some(entry) {
-    entry.count = add_sampled(entry.count, amount.one, rate) else fail :overflow
-    entry.timings.push(timing)
-    prove @timers.sum(each => each.timings.size) == @timing_count + 1 by { cases tags.is_empty() }
+    if not entry.add(sample) { fail :overflow }
+    prove @timers.sum(each => each.samples.size) == @timing_count + 1 by { cases tags.is_empty() }
   } else {
-    count = add_sampled(0, amount.one, rate) else fail :overflow
-    @timers.put(name, tags, Timer { count, timings: [timing] })
-    prove @timers.sum(each => each.timings.size) == @timing_count + 1 by { cases tags.is_empty() }
+    @timers.put(name, tags, Timer.new(sample))
+    prove @timers.sum(each => each.samples.size) == @timing_count + 1 by { cases tags.is_empty() }
   }
 
   @timing_count += 1

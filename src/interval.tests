@@ -50,9 +50,14 @@ test "a set has each member once, and starts again empty" {
   expect gathered.successor(1, none) == Interval { number: 1 }
 }
 
-test "a timer keeps each timing, scales only its count, and starts again empty" {
+test "a timer keeps each timing with its rate, scales its count, and starts again empty" {
   gathered = interval_of(["db:3|ms", "db:2|ms|@0.1"])
-  expect gathered.timers.get("db", "") == Timer { count: 11 * one, timings: [3_000_000, 2_000_000] }
+  entry = gathered.timers.get("db", "") else panic("it has no timer")
+  expect entry.count == 11 * one
+  expect entry.samples == [
+    Sample { timing: 3_000_000, rate: full_rate },
+    Sample { timing: 2_000_000, rate: full_rate / 10 },
+  ]
   expect gathered.successor(1, none) == Interval { number: 1 }
 }
 

@@ -1,8 +1,8 @@
 // The terms that Interval's claims are written in. None of this runs.
 part of interval
 
-spec fn Interval.timings_of(self, name: Str, tags: Str) -> [Timing] {
-  if @timers.get(name, tags) is some(entry) { entry.timings } else { [] }
+spec fn Interval.samples_of(self, name: Str, tags: Str) -> [Sample] {
+  if @timers.get(name, tags) is some(entry) { entry.samples } else { [] }
 }
 
 spec fn Interval.has_member(self, name: Str, tags: Str, member: [u8]) -> Bool {
@@ -21,7 +21,7 @@ pub spec fn takes_effect(input: Line, before: Interval, after: Interval) -> Bool
       and gauge.level == (before.gauges.get(name, tags)?.level else 0) + change
       and gauge.quiet == 0
     :time(timing, rate) => after.timers.get(name, tags) is some(entry)
-      and entry.timings == before.timings_of(name, tags) + [timing]
+      and entry.samples == before.samples_of(name, tags) + [Sample { timing, rate }]
       and amount.is_scaled(
         entry.count - (before.timers.get(name, tags)?.count else 0),
         amount.one,

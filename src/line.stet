@@ -82,7 +82,7 @@ fn parse_amount(value: [u8]) -> Amount fails Rejection { amount.parse(value) els
 
 fn has_sign(value: [u8]) -> Bool { value.starts_with("+") or value.starts_with("-") }
 
-// Clients may put a rate on any line, but it only scales counts.
+// Clients may put a rate on any line, but it only matters to counters and timers.
 fn parse_event(kind: [u8], value: [u8], rate: Rate) -> Event fails Rejection {
   match kind {
     "c" => :count(parse_amount(value), rate)

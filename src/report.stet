@@ -3,7 +3,7 @@ import time
 import ./amount { Sum }
 import ./interval { Interval }
 import ./series { Family, Metrics }
-import ./timer { Timing }
+import ./timer { Sample }
 import ./totals
 
 // An interval that has ended, with the dates that it covers, and how many datagrams the system has
@@ -19,11 +19,11 @@ fn add_heading(edit text: Text, closed: Closed) {
   text.add("\n")
 }
 
-fn describe_timer(count: Sum, timings: [Timing]) -> Text {
-  require not timings.is_empty()
+fn describe_timer(count: Sum, samples: [Sample]) -> Text {
+  proved require not samples.is_empty() and count == timer.weight_of(samples)
 
-  summary = timer.summarize(timings)
-  var text = "count={amount.text(count)} samples={timings.size}"
+  summary = timer.summarize(samples, count)
+  var text = "count={amount.text(count)} samples={samples.size}"
   text.add(" min={amount.text(summary.min)} p50={amount.text(summary.p50)}")
   text.add(" p90={amount.text(summary.p90)} p95={amount.text(summary.p95)}")
   text.add(" p99={amount.text(summary.p99)} max={amount.text(summary.max)}")
@@ -75,8 +75,8 @@ pub fn render(closed: Closed) -> Text {
     edit text,
     "timer",
     contents.timers,
-    entry => describe_timer(entry.count, entry.timings),
-    family => describe_timer(totals.timer_count(family), totals.all_timings(family)),
+    entry => describe_timer(entry.count, entry.samples),
+    family => describe_timer(totals.timer_count(family), totals.all_samples(family)),
   )
   add_metrics(
     edit text,

@@ -6,7 +6,7 @@ import ./amount { Amount, Sum }
 import ./interval { Interval }
 import ./line { Line }
 import ./series { Family }
-import ./timer { Timer, Timing }
+import ./timer { Sample, Timer }
 
 fn add_up<T: Copy>(family: Family<T>, measure: fn(T) -> Amount) -> Sum {
   claim result == family.sum(measure)
@@ -34,17 +34,18 @@ pub fn timer_count(family: Family<Timer>) -> Sum {
   add_up(family, entry => entry.count)
 }
 
-pub fn all_timings(family: Family<Timer>) -> List<Timing> {
-  claim every timing: Timing {
-    result.count_of(timing) == family.sum(entry => entry.timings.count_of(timing))
+pub fn all_samples(family: Family<Timer>) -> List<Sample> {
+  claim every sample: Sample {
+    result.count_of(sample) == family.sum(entry => entry.samples.count_of(sample))
   }
 
-  claim result.size == family.sum(entry => entry.timings.size) >= family.size()
+  claim result.size == family.sum(entry => entry.samples.size) >= family.size()
+  claim timer.weight_of(result) == family.sum(entry => entry.count)
 
-  var timings = List<Timing>()
-  if family.untagged is some(entry) { timings.extend(entry.timings) }
-  for _, entry in family.tagged { timings.extend(entry.timings) }
-  timings
+  var samples = List<Sample>()
+  if family.untagged is some(entry) { samples.extend(entry.samples) }
+  for _, entry in family.tagged { samples.extend(entry.samples) }
+  samples
 }
 
 // The members are borrowed, since one name may have the interval's whole quota of them.

@@ -89,17 +89,18 @@ pub proof fn timer_total_ignores_tags(
   before: Interval,
   after: Interval,
   name: Text,
-  sample: Timing,
+  sample: Sample,
 ) {
   require interval.takes_effect(input, before, after), interval.spares_others(input, before, after)
 
   spec was = before.timers.family(name)
   spec now = after.timers.family(name)
   spec added = now.sum(entry => entry.count) - was.sum(entry => entry.count)
-  spec new_samples = now.sum(entry => entry.timings.count_of(sample))
-    - was.sum(entry => entry.timings.count_of(sample))
+  spec new_samples = now.sum(entry => entry.samples.count_of(sample))
+    - was.sum(entry => entry.samples.count_of(sample))
   claim if name == input.name and input.event is :time(timing, rate) {
-    amount.is_scaled(added, amount.one, rate) and new_samples == Int(sample == timing)
+    amount.is_scaled(added, amount.one, rate)
+      and new_samples == Int(sample == Sample { timing, rate })
   } else {
     added == 0 and new_samples == 0
   }
@@ -109,7 +110,7 @@ pub proof fn timer_total_ignores_tags(
   }
 
   sum_follows(was, now, input.tags, entry => entry.count)
-  sum_follows(was, now, input.tags, entry => entry.timings.count_of(sample))
+  sum_follows(was, now, input.tags, entry => entry.samples.count_of(sample))
 }
 
 proof fn any_has_tags<T: Copy>(family: Family<T>, test: fn(T) -> Bool) {
