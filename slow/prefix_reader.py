@@ -1,7 +1,7 @@
 #!/usr/bin/env python3
-"""Sends a steady 100,000 datagrams a second while one reader fetches without a pause. A reader with
-a prefix mustn't cost more of them than one without. It needs four idle cores for a few minutes. Set
-PROGRAM to the server and PORT to a free port."""
+"""Sends datagrams at a steady rate while one reader fetches without a pause. A reader with a prefix
+mustn't cost more of them than one without. It needs four idle cores for five minutes. Set PROGRAM to
+the server and PORT to a free port."""
 import os
 import socket
 import subprocess
@@ -10,9 +10,14 @@ from statistics import median
 from time import monotonic, sleep
 
 ADDRESS = ("127.0.0.1", int(os.environ["PORT"]))
-GAUGES, PER_SECOND, DATAGRAMS, RUNS = 40_000, 100_000, 300_000, 5
+GAUGES, DATAGRAMS, RUNS = 40_000, 300_000, 5
 PLAIN = b"recent 60\n"
-PREFIXED = [b"recent 60 g1\n"]
+
+# These match every line, a quarter, a few and none. Replies to commands that are sent ahead are
+# buffered, so that's tried too, with a last command whose reply marks the end.
+LAST = b"recent 0\n"
+ALONE = [b"recent 60 %s\n" % prefix for prefix in (b"g", b"g1", b"g11", b"g1111", b"z")]
+PREFIXED = ALONE + [command * 100 + LAST for command in ALONE[2:]]
 
 
 def accepted():
@@ -23,22 +28,23 @@ def accepted():
 
 def repeat(commands, is_over):
     reader, buffer = socket.create_connection(ADDRESS, timeout=20), bytearray(1 << 20)
+    ending = b"\nend\nend\n" if commands.endswith(LAST) else b"\nend\n"
     while not is_over.is_set():
         reader.sendall(commands)
         tail = b""
-        while not tail.endswith(b"\nend\n"):
+        while not tail.endswith(ending):
             size = reader.recv_into(buffer)
             assert size, "the reply was cut off"
-            tail = tail[-5:] + buffer[max(0, size - 5) : size]
+            tail = tail[-9:] + buffer[max(0, size - 9) : size]
 
 
-def lost_beside(commands, application):
+def lost_beside(commands, application, per_second):
     is_over, before = Event(), accepted()
     reader = Process(target=repeat, args=[commands, is_over])
     reader.start()
     start = monotonic()
     for sent in range(DATAGRAMS):
-        while (monotonic() - start) * PER_SECOND < sent:
+        while (monotonic() - start) * per_second < sent:
             pass
         application.send(b"hits:1|c")
     is_over.set()
@@ -48,7 +54,7 @@ def lost_beside(commands, application):
     return DATAGRAMS - (accepted() - before)
 
 
-def check_losses():
+def build_history():
     application = socket.socket(type=socket.SOCK_DGRAM)
     application.connect(ADDRESS)
     for first in range(0, GAUGES, 500):
@@ -56,13 +62,18 @@ def check_losses():
         sleep(0.01)
     sleep(61)
     assert accepted() == GAUGES
+    return application
 
+
+def check_losses(application, per_second):
+    print(f"At {per_second} a second:")
     losses = {commands: [] for commands in [PLAIN, *PREFIXED]}
     for _ in range(RUNS):
         for commands, lost in losses.items():
-            lost.append(lost_beside(commands, application))
+            lost.append(lost_beside(commands, application, per_second))
     for commands, lost in losses.items():
-        print(commands.splitlines()[0].decode(), "lost", *lost)
+        first, *ahead = commands.decode().splitlines()
+        print(f"{first}, and {len(ahead)} sent ahead, lost", *lost)
 
     # Any run may lose a few, when the machine holds up the server.
     allowed = median(losses[PLAIN]) + DATAGRAMS // 1000
@@ -75,7 +86,9 @@ def main():
     server = subprocess.Popen([os.environ["PROGRAM"], *options], stdout=subprocess.PIPE)
     try:
         assert server.stdout.readline().startswith(b"listening"), "the server didn't start"
-        check_losses()
+        application = build_history()
+        for per_second in (100_000, 200_000):
+            check_losses(application, per_second)
     finally:
         server.kill()
 

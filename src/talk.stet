@@ -92,6 +92,15 @@ fn send_report(edit connection: listener.Connection, report: [u8], prefix: Prefi
     last filter.wanted_runs returned runs and listener.Connection.send.calls.size == runs.size
   }
 
+  // It shares the core as a plain reply does, by writing to the socket. So each search ends with a
+  // write, and it gives way by no other means. After a sleep or a yield it would be ready again at
+  // once, and the collector would get only a few datagrams between its turns.
+  claim if succeeds {
+    after filter.wanted_runs returned _ { listener.Connection.flush returned _ }
+  }
+
+  claim never uses tasks except [listener.Connection.send, listener.Connection.flush]
+
   wanted = prefix else return connection.send(report)
 
   // A search may find too little to fill the connection, so sending it isn't sure to give way.
