@@ -211,8 +211,8 @@ Besides what's named above:
 - The options and starting up, waking when a quiet interval ends, and an interval's dates.
 - That the largest datagrams are read, and that lines are still read while printing is behind.
 - Printing the tally, ending a reply, and the time limits on readers.
-- That neither a slow reader nor printing holds up the rest, and that a prefix's lines are found
-  without going through the report.
+- That neither a slow reader nor printing holds up the rest, that a prefix's lines are found without
+  going through the report, and that a reader with a prefix costs no more datagrams than one without.
 - That a long history or a large match costs a reader no more memory, and that a forgotten series'
   memory is freed.
 

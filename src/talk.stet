@@ -102,10 +102,8 @@ fn send_report(edit connection: listener.Connection, report: [u8], prefix: Prefi
   claim never uses tasks except [listener.Connection.send, listener.Connection.flush]
 
   wanted = prefix else return connection.send(report)
-
-  // A search may find too little to fill the connection, so sending it isn't sure to give way.
-  if tasks.sleep(0s) is not :woke { fail listener.EndReason.aborted }
   for run in filter.wanted_runs(report, wanted) { connection.send(report[run.start..run.end]) }
+  connection.flush()
 }
 
 fn send_reports(edit connection: listener.Connection, selection: Selection, prefix: Prefix?) {
