@@ -1,4 +1,4 @@
-// The terms and lemmas behind the proofs of parse_magnitude and text.
+// The terms and lemmas behind the proofs of parse_magnitude, scale and text.
 part of amount
 
 // The state of parse_magnitude's loop once it has read these digits.
@@ -96,6 +96,7 @@ proof fn fraction_reads_back(sign: [u8], whole: Int, fraction: Int, places: Int)
   sign_reads_back(sign, mantissa, magnitude)
 }
 
+// Why rounding can't take an estimate past the limit. Without this, `scale` takes a long search.
 proof fn quotient_fits(product: Int, rate: Rate) {
   claim if 0 <= product <= max_amount * rate {
     product / rate < max_amount or product / rate == max_amount and product % rate == 0

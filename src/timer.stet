@@ -68,9 +68,7 @@ fn weighted_sum(samples: [Sample]) -> big.Integer {
   claim result.value() == time_of(samples)
 
   var small: i128 = 0, large = big.Integer.from_int(0)
-  for at, sample in samples {
-    invariant small + large.value() == time_of(samples[..at])
-
+  for sample in samples {
     weight = sample.weight()
     if weight.checked_mul(sample.timing) is some(time) and small.checked_add(time) is some(sum) {
       small = sum
