@@ -83,10 +83,10 @@ with no reply.
   PREFIX. That's 1 to 602 visible ASCII characters, and none of them is special, not even `*`.
 - `rejected` gives the tally since the server started: `lines accepted=6 rejected=1`, and then a
   line for each reason, such as `rejected malformed 1`. Last comes `datagrams dropped=N`, which is
-  the sum over all closed intervals, or `unknown` if the system can't tell, as only Linux can.
+  the sum over all closed intervals, or `unknown` if the system can't tell. Only Linux can.
 
 If the system dropped any of the server's datagrams between the closing of the previous interval and
-the closing of this one, the heading ends with ` dropped=N`. N counts datagrams, and not their lines.
+the closing of this one, the heading ends with ` dropped=N`. N counts datagrams, and not lines.
 
 A tagged series is printed as `NAME|#TAGS`. A counter, timer or set name that has one also gets a
 total, `NAME|*`, over all its series, including the untagged one. A counter's is their sum. A
@@ -108,7 +108,7 @@ heading's `rejected` and `dropped`, and the tally, whose `dropped` mustn't be `u
 - If a runaway tag, such as a user's id, takes a name past its 10,000 series, the lines for further
   series are missing from its total too.
 - The system drops datagrams when the server can't read them in time, as in a burst or while it's
-  suspended. The end of a very large interval can cause drops too, which are in the next heading.
+  suspended. The end of a very large interval can cause drops too.
 - Losses on the network aren't seen. A datagram that never reaches the machine is in no count.
 
 A reply is cut off if it takes over a minute, or as soon as the reports that have been finished
@@ -140,9 +140,10 @@ as above, under `ulimit -n 10000`. That limit matters because readers get three 
 four files, and each reader can cost about 100 KB. So a higher limit can take more memory. The
 system's own buffers for sockets aren't in the figure.
 
-The most that has been measured is 2.2 GB. That was with every quota full, interval after interval,
-the longest names and tags, a total for every series or one over nearly a whole quota, a full
-history, 7,400 stalled readers, and printing so far behind that three intervals were held at once.
+The most that has been measured is 2.4 GB. That was with every quota full, interval after interval,
+the longest names and tags, a rate for every timing, a total for every series or one over nearly a
+whole quota, a full history, 7,400 stalled readers, and printing so far behind that three intervals
+were held at once.
 The history has up to 256 MiB of reports, and all stalled replies together another 256 MiB.
 
 ## What's proved
@@ -210,9 +211,10 @@ Besides what's named above:
 
 - The options and starting up, waking when a quiet interval ends, and an interval's dates.
 - That the largest datagrams are read, and that lines are still read while printing is behind.
-- Printing the tally, ending a reply, and the time limits on readers.
+- Asking the system for its count of drops.
+- Printing the tally, ending a reply, turning away HTTP and TLS, and the time limits on readers.
 - That neither a slow reader nor printing holds up the rest, that a prefix's lines are found without
-  going through the report, and that a reader with a prefix costs no more datagrams than one without.
+  going through the report, and that a prefix costs no more datagrams than a plain `recent`.
 - That a long history or a large match costs a reader no more memory, and that a forgotten series'
   memory is freed.
 

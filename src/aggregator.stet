@@ -120,6 +120,8 @@ pub fn Aggregator.add_datagram(edit self, datagram: [u8]) {
   spec parts = datagram.parts('\n')
   claim @tally.lines() == old @tally.lines() + line_count(datagram)
   claim @open.number == old @open.number and @closed == old @closed
+  claim @tally.dropped == old @tally.dropped
+    and @tally.are_drops_known == old @tally.are_drops_known
 
   // The lines take their turns in order, and nothing else happens.
   claim any run: Run { run.follows(parts, old self, self) }

@@ -35,6 +35,9 @@ claim never uses History.add except [collector.publish]
 // An interval that was closed anywhere else would never be published.
 claim never uses Aggregator.advance except [collector.receive]
 
+// Drops that were counted anywhere else would be in no heading.
+claim never uses Aggregator.count_drops except [collector.receive]
+
 // Only the collector knows which intervals it didn't read in.
 claim never uses Aggregator.skip_to except [collector.receive]
 
