@@ -66,7 +66,8 @@ None.
 - The history drops its oldest reports early if they'd pass 256 MiB, but always has the latest.
 - A command needs its line ending. One without it gets no reply, unless it passes 859 bytes.
 - A connection that begins with capital letters, a space and `/`, or with the bytes 0x16 0x03, is
-  closed with no reply as soon as those have come. Capitals aren't waited on past 859 bytes.
+  closed with no reply as soon as those have come. Once its capitals pass 859 bytes, a pause of
+  250 ms gets it `error bad command`.
 - So is one whose first line is any other HTTP request line of up to 859 bytes. `recent 1 HTTP/1.1`
   is a command, and not such a request.
 - Any run of white space separates a command's words, so it's never part of a PREFIX. A command may

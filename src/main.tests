@@ -763,7 +763,9 @@ const tls_hello: [u8; 10] = [0x16, 0x03, 0x01, 0x00, 0x05, 0x01, 0x00, 0x0a, 0x0
 test "nor does a long one, or a TLS hello with an LF in it" {
   with_server(() => {
     long_request = "GET /{"a".repeat(900)} HTTP/1.1\r\n"
-    reply = write_bytes("browser", each(long_request.bytes, tls_hello[..]), 1s)
+    long_method = "{"A".repeat(each(859, 860, 4095, 100_000))} /"
+    sent = each(long_request.bytes, long_method.bytes, tls_hello[..])
+    reply = write_bytes("browser", sent, 1s)
     expect reply.bytes().is_empty() and reply.is_closed()
   })
 }
@@ -797,7 +799,8 @@ test "no connection that begins as HTTP or TLS is answered, however it goes on o
 }
 
 test "other capitals and other long lines are still bad commands" {
-  expect_bad_command(each("RECENT 1", "a".repeat(900), "A".repeat(900), " /", "Get /", "GET  /"))
+  expect_bad_command(each("RECENT 1", "a".repeat(900), " /", "Get /", "GET  /"))
+  expect_bad_command("A".repeat(each(900, 100_000)) + each("", " x"))
 }
 
 test "a command that never ends is cut off" {

@@ -41,7 +41,7 @@ fn parse_command(bytes: [u8]) -> Command? {
 
 const capitals = ascii_set_where(byte => byte is 'A'..='Z')
 
-// Waits only until the first bytes settle it, and consumes none of them.
+// Waits only until the first bytes settle it. It consumes none that could be part of a command.
 fn begins_as_http_or_tls(edit connection: listener.Connection) -> Bool {
   loop {
     start = connection.buffered()
@@ -49,8 +49,15 @@ fn begins_as_http_or_tls(edit connection: listener.Connection) -> Bool {
     mark: [u8] = if method_size > 0 { " /" } else { "\u{16}\u{3}" }
     rest = start[method_size..]
     if rest.starts_with(mark) { return true }
-    if not mark.starts_with(rest) or start.size > max_command_size { return false }
-    connection.fill_buffer()
+    if not mark.starts_with(rest) { return false }
+    if method_size <= max_command_size {
+      connection.fill_buffer()
+    } else {
+      // It keeps just enough to be too long, and is refused for that once no more is coming.
+      connection.skip(method_size - max_command_size - 1)
+      connection.read_timeout = 250ms
+      connection.fill_buffer() catch :idle | :closed { fail listener.EndReason.too_long }
+    }
   }
 }
 
