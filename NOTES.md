@@ -31,7 +31,7 @@ None.
 - If printing falls behind, the server stops reading until one more report is done, and then reads
   for the rest of the interval that it's in. It drops no interval in which it read a line.
 - Drops while an interval was skipped are in the next heading. So are those from a time when the
-  system couldn't tell, if it can again. The tally has `unknown` just while its last answer was that.
+  system couldn't tell, if it can again. The tally has `unknown` only until then.
 - The system's count of drops wraps, so 2^32 drops between two closings go unseen.
 - Lines end with LF or CR LF, which the last may leave off. Empty lines aren't counted.
 - Each type has its own names, so a counter and a gauge may share one.

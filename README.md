@@ -143,8 +143,8 @@ system's own buffers for sockets aren't in the figure.
 The most that has been measured is 2.4 GB. That was with every quota full, interval after interval,
 the longest names and tags, a rate for every timing, a total for every series or one over nearly a
 whole quota, a full history, 7,400 stalled readers, and printing so far behind that three intervals
-were held at once.
-The history has up to 256 MiB of reports, and all stalled replies together another 256 MiB.
+were held at once. The history has up to 256 MiB of reports, and all stalled replies together
+another 256 MiB.
 
 ## What's proved
 
