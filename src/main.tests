@@ -63,6 +63,46 @@ test "a reader gets each interval once it has ended" {
   })
 }
 
+test "a scaled value that's halfway goes to the even millionth" {
+  with_server(() => {
+    fire("a:1|c|@0.2048\nb:3|c|@0.2048\nt:7|ms|@0.2048")
+    wait(10s)
+    expect latest_metrics() == [
+      "counter a 4.882812",
+      "counter b 14.648438",
+      "timer t count=4.882812 samples=1 min=7 p50=7 p90=7 p95=7 p99=7 max=7 mean=7",
+    ]
+  })
+}
+
+test "each line is rounded by itself, and its value is rounded before it's scaled" {
+  with_server(() => {
+    fire("third:1|c|@0.3\n".repeat(3) + "tiny:0.0000004|c|@0.001\n".repeat(100))
+    wait(10s)
+    expect ask("rejected").starts_with("lines accepted=103 rejected=0\n")
+    expect latest_metrics() == ["counter third 9.999999", "counter tiny 0"]
+  })
+}
+
+test "a name ends at its first colon, and a line has only one value" {
+  with_server(() => {
+    fire("Shop::Cart:ann|s\nShop::User:bob|s\nShop::Cart:1|c\nd:1:2|ms")
+    wait(10s)
+    expect latest_metrics() == ["set Shop 2"]
+    tally = ask("rejected")
+    expect tally.starts_with("lines accepted=2 rejected=2\n")
+    expect tally.lines().has("rejected bad_value 2")
+  })
+}
+
+test "a negative number moves a gauge, so a negative level is set by sending 0 first" {
+  with_server(() => {
+    fire("cold:-5|g\n".repeat(3) + "temp:0|g\ntemp:-5|g\n".repeat(3))
+    wait(10s)
+    expect latest_metrics() == ["gauge cold -15", "gauge temp -5"]
+  })
+}
+
 test "a gauge keeps its level through a quiet interval" {
   with_server(() => {
     fire("depth:7|g\nhits:1|c")
@@ -112,6 +152,30 @@ test "only an accepted line for a gauge starts its count again" {
     fire("depth:x|g\ndepth:+1e20|g\ndepth:1|c\ndepth:1|ms\ndepth:1|s")
     wait(20s)
     expect gauge_history() == List.filled_by(5, number => "{number}: depth 7") + ["5:"]
+  })
+}
+
+test "dead gauges lock out their own name's new tagged series, and nothing else" {
+  with_server(() => {
+    for batch in 0..5 {
+      fire(List.filled_by(2000, i => "g:1|g|#pod:{batch * 2000 + i + 1}").join("\n"))
+    }
+
+    wait(30s)
+    fire("g:5|g|#pod:new\ng:5|g|#pod:1\ng:5|g\nh:5|g|#pod:new")
+    tally = ask("rejected")
+    expect tally.starts_with("lines accepted=10003 rejected=1\n")
+    expect tally.lines().has("rejected too_many_series 1")
+
+    wait(10s)
+    expect undated(ask("recent")).filter(text => not text.ends_with(" 1")) == [
+      "interval 3 accepted=3 rejected=1",
+      "gauge g 5",
+      "gauge g|#pod:1 5",
+      "gauge h|#pod:new 5",
+      "end",
+    ]
+    expect not ask("recent").contains("g|#pod:new")
   })
 }
 
@@ -678,6 +742,15 @@ test "commands that arrive together are answered in order" {
   })
 }
 
+test "any run of white space separates a command's words" {
+  with_server(() => {
+    fire("hits:1|c\nother:1|c")
+    wait(10s)
+    expect undated(ask("\trecent\t1  hits "))
+      == ["interval 0 accepted=2 rejected=0", "counter hits 1", "end"]
+  })
+}
+
 test "the tally has each line of a partly bad datagram" {
   with_server(() => {
     fire("hits:1|c\nnonsense\n\nhits:2|c\r\nhits:x|c\nhits:y|c\n")
@@ -749,6 +822,24 @@ test "a first command is answered even if its prefix makes it look like HTTP" {
   })
 }
 
+test "a first command is answered even if its white space makes it look like HTTP" {
+  with_server(() => {
+    expect ask(each("\trecent 1 HTTP/1.1", "recent\t1  HTTP/1.1", " recent\t1 HTTP/")) == "end\n"
+  })
+}
+
+test "only a first line that doesn't begin with `recent` is taken for an HTTP request" {
+  with_server(() => {
+    (sent, expected) = each(
+      ("rejected a HTTP/1.1\n", ""),
+      ("recent x HTTP/1.1\n", "error bad command\n"),
+      ("recent 0\nOPTIONS * HTTP/1.1\n", "end\nerror bad command\n"),
+    )
+    reply = write_bytes("browser", sent, 1s)
+    expect reply.bytes() == expected and reply.is_closed()
+  })
+}
+
 test "an HTTP request gets no reply, even with a command in its body" {
   with_server(() => {
     request = "POST / HTTP/1.1\r\nHost: a\r\n\r\nrejected\n"
@@ -801,6 +892,23 @@ test "no connection that begins as HTTP or TLS is answered, however it goes on o
 test "other capitals and other long lines are still bad commands" {
   expect_bad_command(each("RECENT 1", "a".repeat(900), " /", "Get /", "GET  /"))
   expect_bad_command("A".repeat(each(900, 100_000)) + each("", " x"))
+}
+
+test "a method may pause for 100 ms once it's too long for a command, and for longer before" {
+  with_server(() => {
+    (size, pause) = each((900, 100ms), (800, 1s))
+    early = write_bytes("browser", "A".repeat(size), pause)
+    expect early.bytes().is_empty() and not early.is_closed()
+    reply = write_bytes("browser", " /", 1s)
+    expect reply.bytes().is_empty() and reply.is_closed()
+  })
+}
+
+test "a method that's too long for a command is a bad one after a pause of 400 ms" {
+  with_server(() => {
+    reply = write_bytes("browser", "A".repeat(900), 400ms)
+    expect reply.bytes() == "error bad command\n" and reply.is_closed()
+  })
 }
 
 test "a command that never ends is cut off" {
