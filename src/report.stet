@@ -1,7 +1,9 @@
-// Writes a closed interval as the lines that readers get.
+// Writes a closed interval, or the tally, as the lines that readers get.
 import time
+import ./aggregator { Tally }
 import ./amount { Sum }
 import ./interval { Interval }
+import ./line { Rejection }
 import ./series { Family, Metrics }
 import ./timer { Sample }
 import ./totals
@@ -86,4 +88,14 @@ pub fn render(closed: Closed) -> Text {
     family => "{totals.all_members(family).size}",
   )
   text
+}
+
+pub fn render_tally(tally: Tally) -> Text {
+  var text = "lines accepted={tally.accepted} rejected={tally.rejected}\n"
+  for reason in Rejection.all {
+    text.add("rejected {reason.name} {tally.reasons.get(reason) else 0}\n")
+  }
+
+  dropped = if tally.are_drops_known { "{tally.dropped}" } else { "unknown" }
+  text + "datagrams dropped={dropped}\n"
 }

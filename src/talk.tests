@@ -1,4 +1,5 @@
 // Serves histories that would take a real server too long to build up.
+import tasks
 import server/scenarios { checkpoint, wait, write_bytes }
 import ./aggregator { Aggregator }
 import ./history { History, Keep }
