@@ -4,47 +4,16 @@ import server/listener
 import ./aggregator { Intake, Length }
 import ./command
 import ./history { Archive }
+import ./other_protocols
 import ./reply { send_reports }
 import ./report
 
-// Without `http`, the listener would take `recent 1 HTTP/` for a web page's request, and hang up.
-// So handle_connection turns real ones away itself.
 pub fn options(interval: Length) -> listener.Options {
-  listener.Options {
-    http: true,
+  other_protocols.without_listeners_check(listener.Options {
     idle_timeout: interval + 1m,  // A reader may poll once an interval.
     shutdown_timeout: 4s,
     files_per_connection: 0,
-  }
-}
-
-const capitals = ascii_set_where(byte => byte is 'A'..='Z')
-
-// Waits only until the first bytes settle it. It consumes none that could be part of a command.
-fn begins_as_http_or_tls(edit connection: listener.Connection) -> Bool {
-  loop {
-    start = connection.buffered()
-    method_size = start.skip(0, capitals)
-    mark: [u8] = if method_size > 0 { " /" } else { "\u{16}\u{3}" }
-    rest = start[method_size..]
-    if rest.starts_with(mark) { return true }
-    if not mark.starts_with(rest) { return false }
-    if method_size <= command.max_size {
-      connection.fill_buffer()
-    } else {
-      // It keeps just enough to be too long, and is refused for that once no more is coming.
-      connection.skip(method_size - command.max_size - 1)
-      connection.read_timeout = 250ms
-      connection.fill_buffer() catch :idle | :closed { fail listener.EndReason.too_long }
-    }
-  }
-}
-
-// This finds the requests that begin some other way, such as `OPTIONS * HTTP/1.1`.
-fn is_http_request(bytes: [u8]) -> Bool {
-  bytes.split(' ').list() is [method, _, version]
-    and method != "recent"
-    and version.starts_with("HTTP/")
+  })
 }
 
 pub fn handle_connection(edit connection: listener.Connection) {
@@ -78,19 +47,12 @@ pub fn handle_connection(edit connection: listener.Connection) {
   }
 
   connection.mark_idle()  // A shutdown doesn't wait for a connection that is between requests.
-  if begins_as_http_or_tls(edit connection) { return }
+  var request = other_protocols.read_first_line(edit connection) else return
+  while command.parse(request) is some(asked) {
+    // read_first_line may have parsed this very line, which is yet to be answered.
+    invariant (after command.parse returned some(:recent(_, _)) { send_reports returned _ })
+      or command.parse(request) is some(:recent(_, _))
 
-  var is_first = true
-  loop {
-    request = connection.read_line(command.max_size)
-
-    // A bad line closes the connection, since the client may be speaking some other protocol.
-    asked = command.parse(request) else {
-      if is_first and is_http_request(request) { return }
-      return connection.send("error bad command\n")
-    }
-
-    is_first = false
     match asked {
       :recent(count, prefix) => send_reports(edit connection, Archive.recent(count), prefix)
       :rejected => connection.send(report.render_tally(Intake.current_tally()))
@@ -98,7 +60,11 @@ pub fn handle_connection(edit connection: listener.Connection) {
 
     connection.send("end\n")
     connection.mark_idle()
+    request = connection.read_line(command.max_size)
   }
+
+  // A bad line closes the connection, since the client may be speaking some other protocol.
+  connection.send("error bad command\n")
 }
 
 // The listener calls this whenever a connection ends, unless handle_connection returned normally.
