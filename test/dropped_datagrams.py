@@ -1,47 +1,24 @@
 #!/usr/bin/env python3
 """Sends the built server more than the system will hold for it while it's suspended. Every datagram
 has to show up once, as accepted or as dropped."""
-import os
-import signal
-import socket
-import subprocess
-from time import monotonic, sleep
+from harness import application, ask, running_server, suspended, wait_until
 
-PORT = int(os.environ["PORT"])
-ADDRESS = ("127.0.0.1", PORT)
 DATAGRAMS = 100_000
 
 
-def ask(command):
-    with socket.create_connection(ADDRESS, timeout=20) as reader:
-        reader.sendall(command.encode() + b"\n")
-        stream, lines = reader.makefile(), []
-        while (line := stream.readline()) != "end\n":
-            assert line, "the reply was cut off"
-            lines.append(line.rstrip("\n"))
-        return lines
-
-
 def wait_for_interval(number):
-    deadline = monotonic() + 20
-    while not (report := ask("recent")) or not report[0].startswith(f"interval {number} "):
-        assert monotonic() < deadline, f"interval {number} wasn't reported"
-        sleep(0.05)
-    return report
+    def report():
+        latest = ask("recent")
+        return latest if latest and latest[0].startswith(f"interval {number} ") else None
 
-
-def send_while_suspended(server):
-    server.send_signal(signal.SIGSTOP)
-    os.waitpid(server.pid, os.WUNTRACED)
-    application = socket.socket(type=socket.SOCK_DGRAM)
-    for _ in range(DATAGRAMS):
-        application.sendto(b"hits:1|c", ADDRESS)
-    server.send_signal(signal.SIGCONT)
+    return wait_until(report, f"interval {number} wasn't reported")
 
 
 def check_drops(server):
     assert ask("rejected")[-2:] == ["rejected too_many_series 0", "datagrams dropped=0"]
-    send_while_suspended(server)
+    with suspended(server), application() as sender:
+        for _ in range(DATAGRAMS):
+            sender.send(b"hits:1|c")
 
     # Only closed intervals are in the sum.
     assert ask("rejected")[-1] == "datagrams dropped=0"
@@ -61,15 +38,5 @@ def check_drops(server):
     assert last == f"datagrams dropped={dropped}", last
 
 
-def main():
-    address = f"127.0.0.1:{PORT}"
-    options = ["--udp", address, "--tcp", address, "--interval", "5s", "--keep", "1"]
-    server = subprocess.Popen([os.environ["PROGRAM"], *options], stdout=subprocess.PIPE)
-    try:
-        assert server.stdout.readline().startswith(b"listening"), "the server didn't start"
-        check_drops(server)
-    finally:
-        server.kill()
-
-
-main()
+with running_server("--interval", "5s", "--keep", "1") as server:
+    check_drops(server)
