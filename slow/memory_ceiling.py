@@ -11,85 +11,49 @@ from collections import deque
 from contextlib import contextmanager
 from time import monotonic, sleep
 
-ADDRESS = ("127.0.0.1", int(os.environ["PORT"]))
+sys.path.append(os.path.join(os.path.dirname(__file__), "..", "test"))
+from harness import ADDRESS, MEMBERS, SERIES, TAGGED, TIMINGS
+from harness import Reader, pack, peak_bytes, running_server, send_all
+
 MAX_BYTES, FILE_LIMIT = 4_000_000_000, 10_000
 CROWD = 7400  # That's nearly all of the 7,500 places.
 INTERVAL_SECONDS = 11
-NAMES, TIMINGS, MEMBERS, TAGGED = 50_000, 5_000_000, 500_000, 10_000
-LARGEST_DATAGRAM = 65_507
-LONGEST_AMOUNT, LONGEST_TIMING = b"-99999999999999999999.999999", b"999999999999.999999"
+LONGEST_AMOUNT, LONGEST_TIMING = "-99999999999999999999.999999", "999999999999.999999"
 
 
 def full_interval(size, is_spread, is_tagged):
     """Fills every quota. Other sizes and shapes can't reuse the blocks that the last one freed.
     With tags, spreading gives every series a name and a total of its own. Otherwise one total has
     nearly all the timings, and another nearly all the members."""
-    long = lambda number: b"%0*d" % (size, number)
+    long = lambda number: "%0*d" % (size, number)
     name = lambda number: long(number // TAGGED if is_tagged and not is_spread else number)
-    tags = lambda number: b"|#%0*d" % (2 * size, number) if is_tagged else b""
-    for i in range(NAMES):
-        yield b"%s:%s|c%s" % (name(i), LONGEST_AMOUNT, tags(i))
-        yield b"%0200d:%s|g|#%0400d" % (i, LONGEST_AMOUNT[1:], i)
+    tags = lambda number: "|#%0*d" % (2 * size, number) if is_tagged else ""
+    for i in range(SERIES):
+        yield "%s:%s|c%s" % (name(i), LONGEST_AMOUNT, tags(i))
+        yield "%0200d:%s|g|#%0400d" % (i, LONGEST_AMOUNT[1:], i)
     for i in range(MEMBERS):
-        series = i % (NAMES if is_spread or i < NAMES else TAGGED if is_tagged else 1)
-        yield b"%s:%s|s%s" % (name(series), long(i), tags(series))
+        series = i % (SERIES if is_spread or i < SERIES else TAGGED if is_tagged else 1)
+        yield "%s:%s|s%s" % (name(series), long(i), tags(series))
 
     # A list of 129 timings has just doubled. No two of them have the same rate.
     if is_spread:
-        busy = [(b"%x" % i, b"|#t" * is_tagged) for i in range(TIMINGS // 129 - NAMES // 129)]
+        busy = [("%x" % i, "|#t" * is_tagged) for i in range(TIMINGS // 129 - SERIES // 129)]
     else:
-        busy = [(b"t", b"|#%x" % i) for i in range(TAGGED)] if is_tagged else [(b"t", b"")]
-    for i in range(NAMES - len(busy)):
-        yield b"%s:%s|ms|@3e-18%s" % (name(i), LONGEST_TIMING, tags(i))
-    for i in range(TIMINGS - NAMES + len(busy)):
+        busy = [("t", "|#%x" % i) for i in range(TAGGED)] if is_tagged else [("t", "")]
+    for i in range(SERIES - len(busy)):
+        yield "%s:%s|ms|@3e-18%s" % (name(i), LONGEST_TIMING, tags(i))
+    for i in range(TIMINGS - SERIES + len(busy)):
         busy_name, busy_tags = busy[i % len(busy)]
-        yield b"%s:%d|ms|@%de-9%s" % (busy_name, i * 7919 % 1000, 1 + i, busy_tags)
+        yield "%s:%d|ms|@%de-9%s" % (busy_name, i * 7919 % 1000, 1 + i, busy_tags)
 
 
 def largest_report():
     """Every series has the longest name, tags and figures, and a total. Most timings go unused."""
-    for i in range(NAMES):
-        name, tags = b"%0200d" % i, b"|#%0400d" % i
-        yield b"%s:%s|c%s" % (name, LONGEST_AMOUNT, tags)
-        yield b"%s:%s|ms|@3e-18%s" % (name, LONGEST_TIMING, tags)
-        yield from (b"%s:%0200d|s%s" % (name, member, tags) for member in range(MEMBERS // NAMES))
-
-
-def pack(lines):
-    """Yields datagrams that are as full as they can be, each with its number of lines."""
-    batch, size = [], 0
-    for line in lines:
-        if size + len(line) > LARGEST_DATAGRAM:
-            yield b"\n".join(batch), len(batch)
-            batch, size = [], 0
-        batch.append(line)
-        size += len(line) + 1
-    yield b"\n".join(batch), len(batch)
-
-
-class Sender:
-    """Waits for each datagram to be tallied, so that the system never has to drop one."""
-
-    def __init__(self):
-        self.application = socket.socket(type=socket.SOCK_DGRAM)
-        self.stream = socket.create_connection(ADDRESS, timeout=60).makefile("rwb")
-        self.sent = 0
-
-    def accepted(self):
-        self.stream.write(b"rejected\n")
-        self.stream.flush()
-        heading = self.stream.readline()
-        assert heading.endswith(b" rejected=0\n"), heading
-        while self.stream.readline() not in (b"end\n", b""):
-            pass
-        return int(heading.split()[1].removeprefix(b"accepted="))
-
-    def send(self, datagrams, deadline):
-        for datagram, line_count in datagrams:
-            self.application.sendto(datagram, ADDRESS)
-            self.sent += line_count
-            while self.accepted() < self.sent:
-                assert monotonic() < deadline, "the lines didn't fit in one interval"
+    for i in range(SERIES):
+        name, tags = "%0200d" % i, "|#%0400d" % i
+        yield "%s:%s|c%s" % (name, LONGEST_AMOUNT, tags)
+        yield "%s:%s|ms|@3e-18%s" % (name, LONGEST_TIMING, tags)
+        yield from ("%s:%0200d|s%s" % (name, member, tags) for member in range(MEMBERS // SERIES))
 
 
 def stall(commands):
@@ -132,13 +96,8 @@ def latest_heading():
         return reader.makefile("rb").readline()
 
 
-def peak_bytes(pid):
-    with open(f"/proc/{pid}/status") as status:
-        return next(int(line.split()[1]) * 1024 for line in status if line.startswith("VmHWM"))
-
-
-def check_memory(pid, shapes, largest):
-    sender, next_start = Sender(), monotonic()
+def check_memory(server, shapes, largest):
+    reader, next_start = Reader(timeout=60), monotonic()
     holders, crowd = [], deque()
 
     def fill(what, intervals):
@@ -147,26 +106,27 @@ def check_memory(pid, shapes, largest):
             sleep(max(0, next_start + 0.1 - monotonic()))
             next_start += INTERVAL_SECONDS
             holders.extend([stall(b"recent 100000\n"), stall(b"recent 100000 0\n")])
-            sender.send(datagrams, next_start)
+            assert send_all(datagrams, reader, next_start) == 0, "a line was rejected"
             renew(crowd)
-            while len(os.listdir(f"/proc/{pid}/fd")) < len(crowd):
+            while len(os.listdir(f"/proc/{server.pid}/fd")) < len(crowd):
                 assert monotonic() < next_start, "the readers didn't get their places"
                 sleep(0.05)
-        print(f"{what}: the peak so far is {peak_bytes(pid) // 1_000_000} MB", flush=True)
-        assert peak_bytes(pid) < MAX_BYTES * 3 // 4, "too little of the margin is left"
+        print(f"{what}: the peak so far is {peak_bytes(server) // 1_000_000} MB", flush=True)
+        assert peak_bytes(server) < MAX_BYTES * 3 // 4, "too little of the margin is left"
 
     fill("the costliest totals", [shapes[0]] * 8)
     fill("the largest reports", [largest, shapes[1]] * 4)
     fill("changing shapes", shapes[::-1] + shapes[7::-1])
 
     # One full interval is then being printed, one is queued and one is open. There can't be more.
-    with starved_printer(pid):
+    with starved_printer(server.pid):
         latest = latest_heading()
         fill("printing behind", shapes[:2])
         assert latest_heading() == latest, "printing kept up"
 
 
 def main():
+    # The crowd needs this limit here too, and the server inherits it.
     resource.setrlimit(resource.RLIMIT_NOFILE, (FILE_LIMIT, FILE_LIMIT))
     shapes = [
         list(pack(full_interval(size, is_spread, is_tagged)))
@@ -175,15 +135,9 @@ def main():
         for is_spread in (False, True)
     ]
     largest = list(pack(largest_report()))
-    address = "{}:{}".format(*ADDRESS)
-    options = ["--udp", address, "--tcp", address, "--interval", f"{INTERVAL_SECONDS}s"]
-    options += ["--keep", "100000", "--forget-after", "100000"]
-    server = subprocess.Popen([os.environ["PROGRAM"], *options], stdout=subprocess.PIPE)
-    try:
-        assert server.stdout.readline().startswith(b"listening"), "the server didn't start"
-        check_memory(server.pid, shapes, largest)
-    finally:
-        server.kill()
+    options = ["--interval", f"{INTERVAL_SECONDS}s", "--keep", "100000", "--forget-after", "100000"]
+    with running_server(*options) as server:
+        check_memory(server, shapes, largest)
 
 
 main()

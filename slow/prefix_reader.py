@@ -1,15 +1,21 @@
 #!/usr/bin/env python3
 """Sends datagrams at a steady rate while one reader fetches without a pause. A reader with a prefix
-mustn't cost more of them than one without. It needs four idle cores for five minutes. Set PROGRAM to
-the server and PORT to a free port."""
+mustn't cost more of them than one without. It needs four idle cores for five minutes. Set PROGRAM
+to the server and PORT to a free port.
+
+The first half is at 100,000 datagrams a second. The second is at 200,000, and is known to fail on
+some machines. At that rate even one greedy reader causes drops, and a prefix can cause more. Over
+25 runs the owner's median loss was 0.5% beside `recent 60`, and 1.5% beside `recent 60 z` sent 100
+at a time. README.md lists that as a limit, so don't loosen this check to make it pass."""
 import os
-import socket
-import subprocess
+import sys
 from multiprocessing import Event, Process
 from statistics import median
 from time import monotonic, sleep
 
-ADDRESS = ("127.0.0.1", int(os.environ["PORT"]))
+sys.path.append(os.path.join(os.path.dirname(__file__), "..", "test"))
+from harness import Reader, application, ask, counts, running_server
+
 GAUGES, DATAGRAMS, RUNS = 40_000, 300_000, 5
 PLAIN = b"recent 60\n"
 
@@ -21,13 +27,11 @@ PREFIXED = ALONE + [command * 100 + LAST for command in ALONE[2:]]
 
 
 def accepted():
-    with socket.create_connection(ADDRESS, timeout=20) as reader:
-        reader.sendall(b"rejected\n")
-        return int(reader.makefile("rb").readline().split()[1].removeprefix(b"accepted="))
+    return counts(ask("rejected")[0])[0]
 
 
 def repeat(commands, is_over):
-    reader, buffer = socket.create_connection(ADDRESS, timeout=20), bytearray(1 << 20)
+    reader, buffer = Reader().socket, bytearray(1 << 20)
     ending = b"\nend\nend\n" if commands.endswith(LAST) else b"\nend\n"
     while not is_over.is_set():
         reader.sendall(commands)
@@ -38,7 +42,7 @@ def repeat(commands, is_over):
             tail = tail[-9:] + buffer[max(0, size - 9) : size]
 
 
-def lost_beside(commands, application, per_second):
+def lost_beside(commands, sender, per_second):
     is_over, before = Event(), accepted()
     reader = Process(target=repeat, args=[commands, is_over])
     reader.start()
@@ -46,7 +50,7 @@ def lost_beside(commands, application, per_second):
     for sent in range(DATAGRAMS):
         while (monotonic() - start) * per_second < sent:
             pass
-        application.send(b"hits:1|c")
+        sender.send(b"hits:1|c")
     is_over.set()
     reader.join()
     assert reader.exitcode == 0
@@ -54,23 +58,20 @@ def lost_beside(commands, application, per_second):
     return DATAGRAMS - (accepted() - before)
 
 
-def build_history():
-    application = socket.socket(type=socket.SOCK_DGRAM)
-    application.connect(ADDRESS)
+def build_history(sender):
     for first in range(0, GAUGES, 500):
-        application.send(b"\n".join(b"g%d:1|g|#%s" % (first + i, b"t" * 90) for i in range(500)))
+        sender.send(b"\n".join(b"g%d:1|g|#%s" % (first + i, b"t" * 90) for i in range(500)))
         sleep(0.01)
     sleep(61)
     assert accepted() == GAUGES
-    return application
 
 
-def check_losses(application, per_second):
+def check_losses(sender, per_second):
     print(f"At {per_second} a second:")
     losses = {commands: [] for commands in [PLAIN, *PREFIXED]}
     for _ in range(RUNS):
         for commands, lost in losses.items():
-            lost.append(lost_beside(commands, application, per_second))
+            lost.append(lost_beside(commands, sender, per_second))
     for commands, lost in losses.items():
         first, *ahead = commands.decode().splitlines()
         print(f"{first}, and {len(ahead)} sent ahead, lost", *lost)
@@ -81,16 +82,10 @@ def check_losses(application, per_second):
 
 
 def main():
-    address = "{}:{}".format(*ADDRESS)
-    options = ["--udp", address, "--tcp", address, "--interval", "1s"]
-    server = subprocess.Popen([os.environ["PROGRAM"], *options], stdout=subprocess.PIPE)
-    try:
-        assert server.stdout.readline().startswith(b"listening"), "the server didn't start"
-        application = build_history()
+    with running_server("--interval", "1s"), application() as sender:
+        build_history(sender)
         for per_second in (100_000, 200_000):
-            check_losses(application, per_second)
-    finally:
-        server.kill()
+            check_losses(sender, per_second)
 
 
 if __name__ == "__main__":
