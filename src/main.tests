@@ -6,30 +6,11 @@ import time
 import server/scenarios {
   checkpoint, move_clock, run_command, send_sigterm, udp_connect_to, wait, write_bytes,
 }
+import ./scenes/helpers {
+  addresses, ask, expect_bad_command, fire, fire_large_gauges, latest_metrics, undated, with_server,
+}
 
 with scenarios
-
-const addresses = "--udp 127.0.0.1:8125 --tcp 127.0.0.1:8090"
-
-fn with_server(options: Str = "", scenario: fn()) {
-  scenarios.run(main, settings: "{addresses} {options}".words().list(), scenario)
-}
-
-// Sends one datagram, which is never answered.
-fn fire(datagram: [u8], application: Str = "app") {
-  udp_connect_to(application, 8125)
-  expect write_bytes(application, datagram, 1ms).bytes().is_empty()
-}
-
-// Sends a command on a connection that stays open, and returns the reply.
-fn ask(command: Str, reader: Str = "reader") -> Text {
-  write_bytes(reader, "{command}\n", 1s).bytes().utf8_lossy()
-}
-
-// Returns the lines of a reply, with the dates left out of its headings.
-fn undated(reply: Str) -> List<Text> {
-  reply.lines().map(text => text.words().filter(word => not word.contains("=2027-")).join(" "))
-}
 
 fn wait_until_after(since: scenarios.Checkpoint, time: Duration) {
   wait(time - Duration.from_ms(checkpoint().at - since.at))
@@ -213,12 +194,6 @@ test "a timer ranks its timings" {
       "end",
     ]
   })
-}
-
-// The lines of the latest report, without its heading.
-fn latest_metrics() -> List<Text> {
-  lines = undated(ask("recent"))
-  copy lines[1..lines.size - 1]
 }
 
 test "a counter's total is the sum of its series" {
@@ -642,13 +617,6 @@ test "a reader that stops reading holds up nobody, and is cut off after a minute
   })
 }
 
-// Takes every gauge's place, so that each report is about 10.45 MB.
-fn fire_large_gauges() {
-  for batch in 0..200 {
-    fire(List.filled_by(250, i => "{(batch * 250 + i).zero_pad(200)}:1|g").join("\n"))
-  }
-}
-
 test "a forgotten gauge's place is free from the start of the next interval" {
   with_server("--forget-after 1", () => {
     fire_large_gauges()
@@ -783,14 +751,6 @@ test "if the system can't tell what it drops, the tally says so and the server c
     wait(10s)
     expect undated(ask("recent")) == ["interval 0 accepted=1 rejected=0", "counter hits 1", "end"]
     expect ask("rejected").ends_with("\ndatagrams dropped=unknown\nend\n")
-  })
-}
-
-fn expect_bad_command(command: [u8]) {
-  with_server(() => {
-    reply = write_bytes("reader", concat([command, "\nrejected\n"]), 1s)
-    expect reply.bytes() == "error bad command\n"
-    expect reply.is_closed()
   })
 }
 

@@ -1,10 +1,10 @@
 // Compares the aggregator's reports, and then the whole server's replies, with a slow model. That
 // was written from the README and calls none of their code. It keeps every line, and goes through
 // them for each figure.
-import server/scenarios { udp_connect_to, wait, write_bytes }
+import server/scenarios { wait }
 import ./aggregator { Aggregator }
-import ./main
 import ./report { Closed }
+import ./scenes/helpers { ask, fire, undated, with_server }
 
 // These are in the order that a report lists them.
 table Name | text: Str {
@@ -300,12 +300,6 @@ table Ending | text: Str {
 
 type FewIntervals = List<List<Datagram>> where it.size <= 5
 
-// The reply's lines, with the dates left out of its headings.
-fn ask(command: Str) -> List<Text> {
-  reply = write_bytes("reader", "{command}\n", 1s).bytes().utf8_lossy()
-  reply.lines().map(text => text.words().filter(word => not word.contains("=2027-")).join(" "))
-}
-
 const prefixes: List<Text> = [
   "a", "B", "b", "a.", "a|", "a|#", "a|*", "a|#x!", "B|#x,", "a.b|#x,y:1", "0", "*", "set",
 ]
@@ -321,14 +315,13 @@ test "every reply agrees with the model" (
   forget_after: Limit?,
   pick: u8,
 ) with scenarios {
-  var settings = "--udp 127.0.0.1:8125 --tcp 127.0.0.1:8090 --interval 30s --keep 3"
-  if forget_after is some(limit) { settings.add(" --forget-after {limit}") }
-  scenarios.run(main.main, settings: settings.words().list(), () => {
-    udp_connect_to("app", 8125)
+  var options = "--interval 30s --keep 3"
+  if forget_after is some(limit) { options.add(" --forget-after {limit}") }
+  with_server(options, () => {
     var past = Past { forget_after }, reports = List<List<Text>>()
     for number, datagrams in intervals {
       for datagram in datagrams {
-        _ = write_bytes("app", datagram.map(sent => sent.text() + ending.text).join(""), 1ms)
+        fire(datagram.map(sent => sent.text() + ending.text).join(""))
       }
 
       lines = datagrams.flatten()
@@ -338,12 +331,12 @@ test "every reply agrees with the model" (
       reports.push([heading] + expected_metrics(lines, past))
 
       wait(30s)
-      expect ask("rejected") == expected_tally(past.intervals.flatten())
+      expect undated(ask("rejected")) == expected_tally(past.intervals.flatten())
       for count in [1, 2, 9] {
         latest = reports.last_items(min(count, 3))
-        expect ask("recent {count}") == latest.flatten() + ["end"]
+        expect undated(ask("recent {count}")) == latest.flatten() + ["end"]
         prefix = prefixes[(Int(pick) + number + count) % prefixes.size]
-        expect ask("recent {count} {prefix}")
+        expect undated(ask("recent {count} {prefix}"))
           == latest.flat_map(each => shown_for(prefix, each)) + ["end"]
       }
     }
