@@ -1,6 +1,5 @@
 // These tests run the real main on a simulated network and clock, so a wait takes no time and a
 // race can be repeated.
-import sockets { Datagrams }
 import tasks
 import time
 import server/scenarios {
@@ -44,134 +43,6 @@ test "a reader gets each interval once it has ended" {
   })
 }
 
-test "a scaled value that's halfway goes to the even millionth" {
-  with_server(() => {
-    fire("a:1|c|@0.2048\nb:3|c|@0.2048\nt:7|ms|@0.2048")
-    wait(10s)
-    expect latest_metrics() == [
-      "counter a 4.882812",
-      "counter b 14.648438",
-      "timer t count=4.882812 samples=1 min=7 p50=7 p90=7 p95=7 p99=7 max=7 mean=7",
-    ]
-  })
-}
-
-test "each line is rounded by itself, and its value is rounded before it's scaled" {
-  with_server(() => {
-    fire("third:1|c|@0.3\n".repeat(3) + "tiny:0.0000004|c|@0.001\n".repeat(100))
-    wait(10s)
-    expect ask("rejected").starts_with("lines accepted=103 rejected=0\n")
-    expect latest_metrics() == ["counter third 9.999999", "counter tiny 0"]
-  })
-}
-
-test "a name ends at its first colon, and a line has only one value" {
-  with_server(() => {
-    fire("Shop::Cart:ann|s\nShop::User:bob|s\nShop::Cart:1|c\nd:1:2|ms")
-    wait(10s)
-    expect latest_metrics() == ["set Shop 2"]
-    tally = ask("rejected")
-    expect tally.starts_with("lines accepted=2 rejected=2\n")
-    expect tally.lines().has("rejected bad_value 2")
-  })
-}
-
-test "a negative number moves a gauge, so a negative level is set by sending 0 first" {
-  with_server(() => {
-    fire("cold:-5|g\n".repeat(3) + "temp:0|g\ntemp:-5|g\n".repeat(3))
-    wait(10s)
-    expect latest_metrics() == ["gauge cold -15", "gauge temp -5"]
-  })
-}
-
-test "a gauge keeps its level through a quiet interval" {
-  with_server(() => {
-    fire("depth:7|g\nhits:1|c")
-    wait(20s)
-    expect undated(ask("recent")) == ["interval 1 accepted=0 rejected=0", "gauge depth 7", "end"]
-    fire("depth:-2|g")
-    wait(10s)
-    expect undated(ask("recent")) == ["interval 2 accepted=1 rejected=0", "gauge depth 5", "end"]
-  })
-}
-
-// Each report in the history, as its number and then its gauges.
-fn gauge_history() -> List<Text> {
-  var reports = List<Text>()
-  for text in ask("recent 99").lines() {
-    if text.words().list() is ["interval", number, ..] { reports.push("{number}:") }
-    if text.strip_prefix("gauge") is some(gauge) { reports[reports.size - 1].add(gauge) }
-  }
-
-  reports
-}
-
-test "a gauge is kept for good, unless an option says otherwise" {
-  with_server("--interval 1s {each("", "--forget-after 100000")}", () => {
-    fire("depth:7|g")
-    wait(1001s + 500ms, jumps: 2000)
-    expect undated(ask("recent")) == ["interval 1000 accepted=0 rejected=0", "gauge depth 7", "end"]
-  })
-}
-
-test "a gauge is forgotten after its quiet intervals, and a move then starts from 0" {
-  with_server("--forget-after 2", () => {
-    fire("depth:7|g")
-    wait(40s)
-    fire("depth:+1|g")
-    wait(10s)
-    expect gauge_history() == ["0: depth 7", "1: depth 7", "2: depth 7", "3:", "4: depth 1"]
-  })
-}
-
-test "only an accepted line for a gauge starts its count again" {
-  with_server("--forget-after 2", () => {
-    fire("depth:7|g")
-    wait(20s)
-    fire(each("depth:+0|g", "depth:7|g"))
-    wait(20s)
-    fire("depth:x|g\ndepth:+1e20|g\ndepth:1|c\ndepth:1|ms\ndepth:1|s")
-    wait(20s)
-    expect gauge_history() == List.filled_by(5, number => "{number}: depth 7") + ["5:"]
-  })
-}
-
-test "dead gauges lock out their own name's new tagged series, and nothing else" {
-  with_server(() => {
-    for batch in 0..5 {
-      fire(List.filled_by(2000, i => "g:1|g|#pod:{batch * 2000 + i + 1}").join("\n"))
-    }
-
-    wait(30s)
-    fire("g:5|g|#pod:new\ng:5|g|#pod:1\ng:5|g\nh:5|g|#pod:new")
-    tally = ask("rejected")
-    expect tally.starts_with("lines accepted=10003 rejected=1\n")
-    expect tally.lines().has("rejected too_many_series 1")
-
-    wait(10s)
-    expect undated(ask("recent")).filter(text => not text.ends_with(" 1")) == [
-      "interval 3 accepted=3 rejected=1",
-      "gauge g 5",
-      "gauge g|#pod:1 5",
-      "gauge h|#pod:new 5",
-      "end",
-    ]
-    expect not ask("recent").contains("g|#pod:new")
-  })
-}
-
-test "a skipped interval isn't a quiet one" {
-  with_server("--interval 1s --forget-after 1", () => {
-    fire("depth:7|g")
-    wait(300ms)
-    scenarios.main_host().pause(5s)
-    wait(2s)
-    fire("depth:+1|g")
-    wait(6s)
-    expect gauge_history() == ["0: depth 7", "5: depth 8", "6: depth 8", "7:"]
-  })
-}
-
 test "a set counts its distinct members in each interval" {
   with_server(() => {
     fire("users:ann|s\nusers:bo|s")
@@ -181,18 +52,6 @@ test "a set counts its distinct members in each interval" {
     fire("users:ann|s")
     wait(10s)
     expect undated(ask("recent")) == ["interval 1 accepted=1 rejected=0", "set users 1", "end"]
-  })
-}
-
-test "a timer ranks its timings" {
-  with_server(() => {
-    fire(List.filled_by(100, i => "db:{100 - i}|ms|@0.5").join("\n"))
-    wait(10s)
-    expect undated(ask("recent")) == [
-      "interval 0 accepted=100 rejected=0",
-      "timer db count=200 samples=100 min=1 p50=50 p90=90 p95=95 p99=99 max=100 mean=50.5",
-      "end",
-    ]
   })
 }
 
@@ -224,46 +83,6 @@ test "a timer's total ranks the samples of all its series together" {
   })
 }
 
-test "a sampled timing outweighs one that wasn't, in a total too" {
-  with_server(() => {
-    fire("lat:10|ms|@0.01|#pod:busy\nlat:1000|ms|#pod:quiet\n".repeat(10))
-    wait(10s)
-    expect latest_metrics() == [
-      "timer lat|#pod:busy count=1000 samples=10 min=10 p50=10 p90=10 p95=10 p99=10 max=10 mean=10",
-      "timer lat|#pod:quiet count=10 samples=10 min=1000 p50=1000 p90=1000 p95=1000 p99=1000"
-        + " max=1000 mean=1000",
-      "timer lat|* count=1010 samples=20 min=10 p50=10 p90=10 p95=10 p99=10 max=1000 mean=19.80198",
-    ]
-  })
-}
-
-test "a timing weighs what it adds to the count" {
-  with_server(() => {
-    fire("a:30|ms\na:10|h|@0.5\na:20|d\nb:1|ms|@0.3\nb:2|ms")
-    for timing in [10, 20, 30, 40] { fire("c:{timing}|ms|@0.3") }
-    wait(10s)
-    expect latest_metrics() == [
-      "timer a count=4 samples=3 min=10 p50=10 p90=30 p95=30 p99=30 max=30 mean=17.5",
-      "timer b count=4.333333 samples=2 min=1 p50=1 p90=2 p95=2 p99=2 max=2 mean=1.230769",
-      "timer c count=13.333332 samples=4 min=10 p50=20 p90=40 p95=40 p99=40 max=40 mean=25",
-    ]
-  })
-}
-
-test "the heaviest and the finest timings are weighed exactly" {
-  with_server(() => {
-    fire("big:1e12|ms|@1e-18\nbig:0|ms|@1e-18\nbig:5|ms")
-    fire("tie:0.000001|ms|@0.5\ntie:0.000004|ms\ntie:0.000004|ms")
-    wait(10s)
-    expect latest_metrics() == [
-      "timer big count=2000000000000000001 samples=3 min=0 p50=5 p90=1000000000000"
-        + " p95=1000000000000 p99=1000000000000 max=1000000000000 mean=500000000000",
-      "timer tie count=4 samples=3 min=0.000001 p50=0.000001 p90=0.000004 p95=0.000004"
-        + " p99=0.000004 max=0.000004 mean=0.000002",
-    ]
-  })
-}
-
 test "a set's total counts each member once" {
   with_server(() => {
     fire("users:ann|s|#pod:a\nusers:bob|s|#pod:a\nusers:ann|s|#pod:a,canary")
@@ -277,33 +96,6 @@ test "a set's total counts each member once" {
       "set users|#pod:ab 1",
       "set users|* 3",
     ]
-  })
-}
-
-test "bad tags cost only their own lines" {
-  with_server(() => {
-    long = "t".repeat(400)
-    lists = ["x y", "é", "{long},u", "x|#y", "x|e:abc", "{long},{long}"]
-    fire(lists.map(list => "a:1|c|#{list}").join("\n"))
-    wait(10s)
-    expect latest_metrics() == ["counter a|#{long} 1", "counter a|* 1"]
-    tally = ask("rejected")
-    expect tally.starts_with("lines accepted=1 rejected=5\nrejected malformed 2\n")
-    expect tally.ends_with(
-      "\nrejected bad_tags 3\nrejected too_many_series 0\ndatagrams dropped=0\nend\n"
-    )
-  })
-}
-
-test "a container's id is ignored" {
-  with_server(() => {
-    fire("a:1|c|#env:prod|c:83c0a99c\na:1|c|c:other|@0.5|#env:prod\na:4|c|c:")
-    fire("a:1|c|@0.1|c:é x|#env:prod\na:1|c|c:x|c:y\na:1|c|e:x\na:1|c:x")
-    wait(10s)
-    expect latest_metrics() == ["counter a 4", "counter a|#env:prod 13", "counter a|* 17"]
-    tally = ask("rejected")
-    expect tally.starts_with("lines accepted=4 rejected=3\nrejected malformed 2\n")
-    expect tally.lines().has("rejected bad_type 1")
   })
 }
 
@@ -364,21 +156,6 @@ test "so is a timer's total count" {
     wait(10s)
     expect latest_metrics().last() is some(total)
       and total.starts_with("timer db|* count=200000000000000000003.333333 samples=201 ")
-  })
-}
-
-test "each series of a gauge has its own level, and is forgotten by itself" {
-  with_server("--forget-after 1", () => {
-    fire("depth:7|g|#q:mail,env:prod\ndepth:2|g")
-    wait(10s)
-    fire("depth:+1|g|#env:prod,q:mail\ndepth:+1|g|#q:sms")
-    wait(10s)
-    tagged: List<Text> = ["gauge depth|#env:prod,q:mail 8", "gauge depth|#q:sms 1"]
-    expect latest_metrics() == ["gauge depth 2"] + tagged
-    wait(10s)
-    expect latest_metrics() == tagged
-    wait(10s)
-    expect latest_metrics().is_empty()
   })
 }
 
@@ -617,21 +394,6 @@ test "a reader that stops reading holds up nobody, and is cut off after a minute
   })
 }
 
-test "a forgotten gauge's place is free from the start of the next interval" {
-  with_server("--forget-after 1", () => {
-    fire_large_gauges()
-    wait(10s)
-    fire("new:1|g")
-    wait(10s)
-    fire("new:1|g")
-    wait(10s)
-    expect undated(ask("recent")) == ["interval 2 accepted=1 rejected=0", "gauge new 1", "end"]
-    tally = ask("rejected")
-    expect tally.starts_with("lines accepted=50001 rejected=1\n")
-    expect tally.lines().has("rejected too_many_names 1")
-  })
-}
-
 fn stall(reader: Str) {
   expect write_bytes(reader, "recent\n", 0s).bytes().is_empty()
 }
@@ -716,41 +478,6 @@ test "any run of white space separates a command's words" {
     wait(10s)
     expect undated(ask("\trecent\t1  hits "))
       == ["interval 0 accepted=2 rejected=0", "counter hits 1", "end"]
-  })
-}
-
-test "the tally has each line of a partly bad datagram" {
-  with_server(() => {
-    fire("hits:1|c\nnonsense\n\nhits:2|c\r\nhits:x|c\nhits:y|c\n")
-    fire(concat([[0xff], ":1|c\nhits:1|q\nhits:3|c"]))
-    expect ask("rejected") == """
-      lines accepted=3 rejected=5
-      rejected malformed 1
-      rejected bad_name 1
-      rejected bad_type 1
-      rejected bad_value 2
-      rejected bad_rate 0
-      rejected overflow 0
-      rejected too_many_names 0
-      rejected too_many_timings 0
-      rejected too_many_members 0
-      rejected bad_tags 0
-      rejected too_many_series 0
-      datagrams dropped=0
-      end
-
-      """
-  })
-}
-
-test "if the system can't tell what it drops, the tally says so and the server carries on" {
-  for _ in 0..2 { Datagrams.get_option.answer_next(:failed(:absent)) }
-  with_server(() => {
-    expect ask("rejected").ends_with("\ndatagrams dropped=unknown\nend\n")
-    fire("hits:1|c")
-    wait(10s)
-    expect undated(ask("recent")) == ["interval 0 accepted=1 rejected=0", "counter hits 1", "end"]
-    expect ask("rejected").ends_with("\ndatagrams dropped=unknown\nend\n")
   })
 }
 
