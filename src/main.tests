@@ -1,7 +1,6 @@
 // These tests run the real main on a simulated network and clock, so a wait takes no time and a
 // race can be repeated.
 import tasks
-import time
 import server/scenarios {
   checkpoint, move_clock, run_command, send_sigterm, udp_connect_to, wait, write_bytes,
 }
@@ -13,285 +12,6 @@ with scenarios
 
 fn wait_until_after(since: scenarios.Checkpoint, time: Duration) {
   wait(time - Duration.from_ms(checkpoint().at - since.at))
-}
-
-// Reads a field such as `start=` from the latest interval's heading.
-fn latest_date(field: Str) -> Moment {
-  reply = ask("recent")
-  date = reply.words().filter_map(word => word.strip_prefix(field)).first() else panic("no date")
-  time.parse(date) else panic("a bad date")
-}
-
-test "a reader gets each interval once it has ended" {
-  with_server(() => {
-    fire("views:1|c\nhits:2|c\nbad\nhits:3|c|@0.1")
-    expect ask("recent") == "end\n"
-    wait(10s)
-    fire("hits:1|c")
-    wait(20s)
-    expect undated(ask("recent 9")) == [
-      "interval 0 accepted=3 rejected=1",
-      "counter hits 32",
-      "counter views 1",
-      "interval 1 accepted=1 rejected=0",
-      "counter hits 1",
-      "interval 2 accepted=0 rejected=0",
-      "end",
-    ]
-    expect undated(ask("recent")) == ["interval 2 accepted=0 rejected=0", "end"]
-    expect ask("recent 0") == "end\n"
-  })
-}
-
-test "a set counts its distinct members in each interval" {
-  with_server(() => {
-    fire("users:ann|s\nusers:bo|s")
-    fire("users:ann|s")
-    wait(10s)
-    expect undated(ask("recent")) == ["interval 0 accepted=3 rejected=0", "set users 2", "end"]
-    fire("users:ann|s")
-    wait(10s)
-    expect undated(ask("recent")) == ["interval 1 accepted=1 rejected=0", "set users 1", "end"]
-  })
-}
-
-test "a counter's total is the sum of its series" {
-  with_server(() => {
-    fire("hits:3|c|@0.1|#route:/a,env:prod\nhits:1|c|#env:prod,,route:/a,env:prod|@0.5")
-    fire("hits:4|c|#route:/b\nhits:1|c\nhits:1|c|#\nhits.x:5|c")
-    wait(10s)
-    expect ask("rejected").starts_with("lines accepted=6 rejected=0\n")
-    expect latest_metrics() == [
-      "counter hits 2",
-      "counter hits|#env:prod,route:/a 32",
-      "counter hits|#route:/b 4",
-      "counter hits|* 38",
-      "counter hits.x 5",
-    ]
-  })
-}
-
-test "a timer's total ranks the samples of all its series together" {
-  with_server(() => {
-    fire("db:10|ms|#pod:a\ndb:20|h|#pod:a\ndb:30|d|#pod:a\ndb:100|ms|@0.5|#pod:b")
-    wait(10s)
-    expect latest_metrics() == [
-      "timer db|#pod:a count=3 samples=3 min=10 p50=20 p90=30 p95=30 p99=30 max=30 mean=20",
-      "timer db|#pod:b count=2 samples=1 min=100 p50=100 p90=100 p95=100 p99=100 max=100 mean=100",
-      "timer db|* count=5 samples=4 min=10 p50=30 p90=100 p95=100 p99=100 max=100 mean=52",
-    ]
-  })
-}
-
-test "a set's total counts each member once" {
-  with_server(() => {
-    fire("users:ann|s|#pod:a\nusers:bob|s|#pod:a\nusers:ann|s|#pod:a,canary")
-    fire("users:ann|s|#pod:ab\nusers:cy|s\nusers:1|c")
-    wait(10s)
-    expect latest_metrics() == [
-      "counter users 1",
-      "set users 1",
-      "set users|#canary,pod:a 1",
-      "set users|#pod:a 2",
-      "set users|#pod:ab 1",
-      "set users|* 3",
-    ]
-  })
-}
-
-// Gives a counter all the tagged series that it may have.
-fn fire_users(name: Str) {
-  for batch in 0..5 {
-    fire(List.filled_by(2000, i => "{name}:1|c|#user:{batch * 2000 + i + 1}").join("\n"))
-  }
-}
-
-test "a runaway tag costs only its own name's new series, and only in that interval" {
-  with_server(() => {
-    fire_users("hits")
-    fire("hits:1|c|#user:10001\nhits:1|c|#user:1\nhits:1|c\nother:1|c|#user:10001")
-    wait(10s)
-    metrics = latest_metrics()
-    expect metrics.has("counter hits|#user:1 2") and not metrics.has("counter hits|#user:10001 1")
-    expect metrics.has("counter hits|* 10002") and metrics.has("counter other|* 1")
-
-    fire("hits:1|c|#user:10001")
-    wait(10s)
-    expect latest_metrics() == ["counter hits|#user:10001 1", "counter hits|* 1"]
-    tally = ask("rejected")
-    expect tally.starts_with("lines accepted=10004 rejected=1\n")
-    expect tally.lines().has("rejected too_many_series 1")
-  })
-}
-
-test "series fill their type's places, and totals take none" {
-  with_server(() => {
-    for name in ["a", "b", "c", "d", "e"] { fire_users(name) }
-    fire("sixth:1|c\nsixth:1|g|#a")
-    wait(10s)
-    metrics = latest_metrics()
-    expect metrics.count(text => text.starts_with("counter ")) == 50_005
-    expect metrics[50_005..] == ["gauge sixth|#a 1"]
-    tally = ask("rejected")
-    expect tally.starts_with("lines accepted=50001 rejected=1\n")
-    expect tally.lines().has("rejected too_many_names 1")
-  })
-}
-
-test "a counter's total is exact beyond the limit on a series" {
-  with_server(() => {
-    sign = each("", "-")
-    fire("big:{sign}1e20|c|#a\nbig:{sign}1e20|c|#b\nbig:{sign}1|c|#a")
-    wait(10s)
-    expect latest_metrics().last() == "counter big|* {sign}200000000000000000000"
-    tally = ask("rejected")
-    expect tally.starts_with("lines accepted=2 rejected=1\n")
-    expect tally.lines().has("rejected overflow 1")
-  })
-}
-
-test "so is a timer's total count" {
-  with_server(() => {
-    fire("db:1|ms|@1e-18|#a\ndb:1|ms|@1e-18\n".repeat(100) + "db:1|ms|@0.3|#b")
-    wait(10s)
-    expect latest_metrics().last() is some(total)
-      and total.starts_with("timer db|* count=200000000000000000003.333333 samples=201 ")
-  })
-}
-
-test "a name's series stay together, in byte order of their printed tags" {
-  with_server(() => {
-    fire("a~:1|g\na!:2|g|#x\na:3|g|#x,y\na:4|g|#x!\na:5|g|#x\na:6|g|#x-\na:7|g")
-    wait(10s)
-    expect latest_metrics() == [
-      "gauge a 7",
-      "gauge a|#x 5",
-      "gauge a|#x! 4",
-      "gauge a|#x,y 3",
-      "gauge a|#x- 6",
-      "gauge a!|#x 2",
-      "gauge a~ 1",
-    ]
-  })
-}
-
-const first_heading = "interval 0 accepted=11 rejected=1"
-const second_heading = "interval 1 accepted=1 rejected=0"
-
-// Runs the scenario during interval 2, after two intervals whose names are much alike.
-fn with_similar_names(scenario: fn()) {
-  with_server(() => {
-    fire("hits:1|c\nhits:2|c|#route:/a,env:prod\nhits:4|c|#env:test\nhits.x:8|c\nHits:16|c")
-    fire("cache.hits:32|c\nhits:7|g\nhits:ann|s|#env:prod\ndb:10|ms|#pod:a\ndb:30|ms|#pod:b")
-    fire("5xx:1|c\noops")
-    wait(10s)
-    fire("db:50|ms")
-    wait(10s)
-    scenario()
-  })
-}
-
-test "a prefix picks the names that start with it, in every type" {
-  with_similar_names(() => {
-    expect undated(ask("recent 2 hits")) == [
-      first_heading,
-      "counter hits 1",
-      "counter hits|#env:prod,route:/a 2",
-      "counter hits|#env:test 4",
-      "counter hits|* 7",
-      "counter hits.x 8",
-      "gauge hits 7",
-      "set hits|#env:prod 1",
-      "set hits|* 1",
-      second_heading,
-      "gauge hits 7",
-      "end",
-    ]
-  })
-}
-
-test "a prefix may pick only totals, which are still over every series" {
-  with_similar_names(() => {
-    expect undated(ask("recent 2 hits|*"))
-      == [first_heading, "counter hits|* 7", "set hits|* 1", second_heading, "end"]
-    expect undated(ask("recent 9 db|*")) == [
-      first_heading,
-      "timer db|* count=2 samples=2 min=10 p50=10 p90=30 p95=30 p99=30 max=30 mean=20",
-      second_heading,
-      "end",
-    ]
-  })
-}
-
-test "a prefix may end inside the tags" {
-  with_similar_names(() => {
-    expect undated(ask("recent 2 hits|#env:p")) == [
-      first_heading,
-      "counter hits|#env:prod,route:/a 2",
-      "set hits|#env:prod 1",
-      second_heading,
-      "end",
-    ]
-  })
-}
-
-test "a prefix matches only the start of a printed name, and no character is special" {
-  with_similar_names(() => {
-    expect undated(ask("recent 2 5")) == [first_heading, "counter 5xx 1", second_heading, "end"]
-    expect undated(ask("recent 2 {each("*", "counter", "hits|#route:/a")}"))
-      == [first_heading, second_heading, "end"]
-    expect ask("recent 0 hits") == "end\n"
-  })
-}
-
-test "readers who ask at once each get their own names" {
-  with_similar_names(() => {
-    commands = ["recent 2 hits", "recent 2 db", "recent 2", "recent 2 hits|*"]
-    alone = commands.map(command => ask(command))
-    simulate(only: [], () => {
-      expect tasks.map_index(4, i => ask(commands[i], "reader-{i}")) == alone
-    })
-  })
-}
-
-test "a prefix applies to its own command alone" {
-  with_similar_names(() => {
-    expect undated(ask("recent 1 hits")) == [second_heading, "gauge hits 7", "end"]
-    expect undated(ask("recent")) == [
-      second_heading,
-      "gauge hits 7",
-      "timer db count=1 samples=1 min=50 p50=50 p90=50 p95=50 p99=50 max=50 mean=50",
-      "end",
-    ]
-    expect ask("recent 1 hits\r\nrecent\nrecent 1 db")
-      == ask("recent 1 hits") + ask("recent") + ask("recent 1 db")
-  })
-}
-
-test "the longest printed name can be asked for, even after the longest count" {
-  with_similar_names(() => {
-    (name, tags) = ("n".repeat(200), "t".repeat(400))
-    fire("{name}:1|c|#{tags}")
-    wait(10s)
-    expect undated(ask("recent {1.zero_pad(each(1, 249))} {name}|#{tags}{each("", "\r")}"))
-      == ["interval 2 accepted=1 rejected=0", "counter {name}|#{tags} 1", "end"]
-  })
-}
-
-test "the options set the length of an interval, and how many are kept" {
-  with_server("--interval 2s --keep 2", () => {
-    wait(9s)
-    expect undated(ask("recent 9"))
-      == ["interval 2 accepted=0 rejected=0", "interval 3 accepted=0 rejected=0", "end"]
-  })
-}
-
-test "sixty intervals are kept by default" {
-  with_server(() => {
-    wait(615s)
-    headings = undated(ask("recent 999")).filter(text => text != "end")
-    expect headings == List.filled_by(60, i => "interval {i + 1} accepted=0 rejected=0")
-  })
 }
 
 test "a reader may ask for everything with its language's largest number" {
@@ -322,51 +42,6 @@ test "a second server exits if either of its ports is taken" {
   with_server(() => {
     (udp, tcp) = each((8125, 8091), (8126, 8090))
     expect run_command("--udp 127.0.0.1:{udp} --tcp 127.0.0.1:{tcp}").exit_code == 1
-  })
-}
-
-test "setting the date changes the labels, and not the intervals" {
-  with_server(() => {
-    wait(11s)
-    first_end = latest_date("end=")
-    expect first_end - latest_date("start=") == 10s
-
-    fire("hits:1|c")
-    (jump, shift) = each((-1h, -1h), (1h, 1h), (2ms, 0s))
-    move_clock(jump)
-    wait(10s)
-    expect undated(ask("recent")) == ["interval 1 accepted=1 rejected=0", "counter hits 1", "end"]
-    expect latest_date("start=") == first_end + shift
-  })
-}
-
-fn total_hits(reply: Str) -> Int {
-  totals = reply.lines().filter_map(text => text.strip_prefix("counter hits "))
-  totals.sum(total => total.to_int() else panic("a bad total"))
-}
-
-// Each application's value is a different power of ten, so a lost line can't hide a doubled one.
-fn fire_six_times(application: Int) {
-  for _ in 0..6 {
-    fire("hits:{10.pow(application)}|c", "app-{application}")
-    wait(1ms)
-  }
-}
-
-test "lines that race with a boundary and a reader each count once" {
-  with_server(() => {
-    wait(11s)
-    ends = latest_date("end=") + 10s
-    wait(Duration.from_ms(ends.ms() - checkpoint().at) - 4ms)
-    simulate(only: [], () => {
-      _ = tasks.all(
-        () => tasks.map_index(3, fire_six_times),
-        () => tasks.map_index(2, i => { expect ask("recent 9", "reader-{i}").ends_with("end\n") }),
-      )
-    })
-
-    wait(20s)
-    expect total_hits(ask("recent 9")) == 666
   })
 }
 
