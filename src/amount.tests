@@ -10,7 +10,7 @@ test "a number may be written as any client would" {
   expect parse(each("0", "-0", "0e999", "1e-999")) == 0
 }
 
-test "anything else isn't a number" {
+test "text that isn't a plain decimal, with or without an exponent, isn't a number" {
   expect parse(each("", "-", ".", "e5", "1e", "1e1.5", "1.2.3", "--1", "+-1", "-+1")) is none
   expect parse(each("nan", "inf", "0x10", "1_000", "1,5", " 1", "1 ", "0.12345678x")) is none
 }
@@ -29,7 +29,7 @@ test "a number is exact up to 10^20" {
   expect parse(each("100000000000000000000.000001", "-1e21", "1e999", "1e1000")) is none
 }
 
-test "what's printed reads back" (value: Amount) { expect parse(text(value)) == value }
+test "a printed number reads back" (value: Amount) { expect parse(text(value)) == value }
 
 type Shift = Int where -6 <= it <= 6
 

@@ -72,7 +72,7 @@ test "the search finds what going through every line would" (lines: List<Sent>) 
   check_against_every_line(report_of(lines))
 }
 
-test "it does so where the names aren't listed in byte order" {
+test "the search finds every matching line where the names aren't listed in byte order" {
   words: List<Word> = [[], [:plain], [:plain, :lowest], [:plain, :highest], [:plain, :comma, :star]]
   var lines = List<Sent>()
   for kind in Kind.all {

@@ -14,7 +14,7 @@ test "a name is 1 to 200 visible ASCII characters" {
   expect parse("{name}:1|c").name == name
 }
 
-test "any other name is rejected" {
+test "a name that's empty, too long or has a forbidden character is rejected" {
   name = each("", "a b", "a\tb", "a\rb", "a|b", "café", "n".repeat(201))
   expect parse("{name}:1|c") fails :bad_name
 }

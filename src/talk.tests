@@ -51,7 +51,7 @@ test "a reader of a long history needs no more memory than any other" {
   )
 }
 
-test "nor does one whose prefix matches megabytes" {
+test "a reader whose prefix matches megabytes needs no more memory than any other" {
   gauges = List.filled_by(50_000, i => "gauge a{i.zero_pad(99)} 1\n").join("")
   var kept = History.new(1)
   kept.add(Frozen.of("interval 0\ncounter b 1\n{gauges}set b 1\n"))

@@ -33,7 +33,7 @@ test "the longest timings don't overflow the mean" {
   expect summary_of(List.filled(1000, longest)).mean == longest
 }
 
-test "nor do the heaviest" {
+test "the heaviest timings don't overflow the mean" {
   heaviest = [10.pow(18), 10.pow(18) - 1, 10.pow(14)].map(timing => Sample { timing, rate: 1 })
   samples = List.filled(1000, heaviest).flatten() + [Sample { timing: 0, rate: full_rate }]
   expect summary_at(samples).mean == 666_700_000_000_000_000

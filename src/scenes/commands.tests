@@ -33,7 +33,7 @@ test "a bad command closes the connection" {
   expect_bad_command(each("", "hits:1|c", "recent -1", "recent 1 2 3", "x".repeat(300)))
 }
 
-test "so does a bad prefix, a further word, or a prefix without a count" {
+test "a bad prefix, a further word, or a prefix without a count closes the connection" {
   expect_bad_command(
     "recent 1 {each("é", "HTTP/é", "a\u{7f}", "\u{0}", "n".repeat(603), "hits db")}"
   )

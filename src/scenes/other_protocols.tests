@@ -19,7 +19,7 @@ test "an HTTP request gets no reply, even with a command in its body" {
   })
 }
 
-test "nor does a long one, or a TLS hello with an LF in it" {
+test "a long HTTP request gets no reply, and nor does a TLS hello with an LF in it" {
   with_server(() => {
     long_request = "GET /{"a".repeat(900)} HTTP/1.1\r\n"
     long_method = "{"A".repeat(each(859, 860, 4095, 100_000))} /"
@@ -29,7 +29,7 @@ test "nor does a long one, or a TLS hello with an LF in it" {
   })
 }
 
-test "nor does a request that begins some other way" {
+test "an HTTP request gets no reply, even if it doesn't begin with capitals and a path" {
   with_server(() => {
     reply = write_bytes("browser", "{each("OPTIONS *", "get /")} HTTP/1.1\r\n", 1s)
     expect reply.bytes().is_empty() and reply.is_closed()
@@ -53,7 +53,7 @@ test "no connection that begins as HTTP or TLS is answered, however it goes on o
   })
 }
 
-test "a method may pause for 100 ms once it's too long for a command, and for longer before" {
+test "an HTTP method may pause for 100 ms after 900 bytes, or for a second after 800" {
   with_server(() => {
     (size, pause) = each((900, 100ms), (800, 1s))
     early = write_bytes("browser", "A".repeat(size), pause)
@@ -63,14 +63,14 @@ test "a method may pause for 100 ms once it's too long for a command, and for lo
   })
 }
 
-test "a method that's too long for a command is a bad one after a pause of 400 ms" {
+test "900 capitals and a pause of 400 ms are a bad command" {
   with_server(() => {
     reply = write_bytes("browser", "A".repeat(900), 400ms)
     expect reply.bytes() == "error bad command\n" and reply.is_closed()
   })
 }
 
-test "other capitals and other long lines are still bad commands" {
+test "capitals or a long line that don't begin an HTTP request are a bad command" {
   expect_bad_command(each("RECENT 1", "a".repeat(900), " /", "Get /", "GET  /"))
   expect_bad_command("A".repeat(each(900, 100_000)) + each("", " x"))
 }

@@ -83,7 +83,7 @@ test "a counter's total is exact beyond the limit on a series" {
   })
 }
 
-test "so is a timer's total count" {
+test "a timer's total count is exact beyond the limit on a series" {
   with_server(() => {
     fire("db:1|ms|@1e-18|#a\ndb:1|ms|@1e-18\n".repeat(100) + "db:1|ms|@0.3|#b")
     wait(10s)
