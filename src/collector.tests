@@ -16,31 +16,40 @@ shared port Delivered = Deliveries { note, all }
 
 with fake_net, Intake = Aggregator.new(1s), Archive = History.new(60), Delivered = Deliveries {}
 
+// Runs the collector until `work` returns. Each report takes the next of the printing times, which
+// repeat for ever.
+fn with_slow_printer<R: Owned>(printing_times: [Duration], work: concurrent fn() -> R) -> R {
+  socket = net.listen_udp("127.0.0.1", 8125)
+  tasks.cancel_when(work, () => collect(socket, closed => {
+    _ = tasks.sleep(printing_times[Delivered.all().size % printing_times.size])
+    Delivered.note(closed)
+  }))
+}
+
+fn fire(datagram: Str) {
+  :ok(application) = Udp.connect("127.0.0.1", 8125) else panic("it couldn't connect")
+  expect Udp.write(application, datagram) is :sent
+}
+
 // Each line's value is a different power of two, so a lost line can't hide a doubled one.
 fn fire_every_half_second(count: Int) {
-  :ok(application) = Udp.connect("127.0.0.1", 8125) else panic("it couldn't connect")
   for power in 0..count {
-    expect Udp.write(application, "hits:{2.pow(power)}|c\nbad") is :sent
+    fire("hits:{2.pow(power)}|c\nbad")
     _ = tasks.sleep(500ms)
   }
 }
 
+type Tenths = Int where 0 <= it <= 50
+type Delays = List<Tenths> where 1 <= it.size <= 12
+
+fn durations(delays: Delays) -> List<Duration> { delays.map(tenths => 100ms * tenths) }
+
 test "no interval is lost, repeated or overtaken when printing falls behind" {
-  socket = net.listen_udp("127.0.0.1", 8125)
   printing_time = each(0s, 1500ms, 5s, 20s)
-  simulate(
-    only: [],
-    () => tasks.cancel_when(
-      () => {
-        fire_every_half_second(20)
-        _ = tasks.sleep(2m)
-      },
-      () => collect(socket, closed => {
-        _ = tasks.sleep(printing_time)
-        Delivered.note(closed)
-      }),
-    ),
-  )
+  simulate(only: [], () => with_slow_printer([printing_time], () => {
+    fire_every_half_second(20)
+    _ = tasks.sleep(2m)
+  }))
 
   intervals = Delivered.all().map(closed => closed.contents)
   expect intervals.sum(each => each.counters.get("hits", "") else 0) == i128(2.pow(20) - 1) * one
@@ -49,47 +58,29 @@ test "no interval is lost, repeated or overtaken when printing falls behind" {
 }
 
 test "lines are still read while printing stays slower than an interval" {
-  socket = net.listen_udp("127.0.0.1", 8125)
-  tasks.cancel_when(
-    () => {
-      fire_every_half_second(40)
-      _ = tasks.sleep(1m)
-    },
-    () => collect(socket, closed => {
-      _ = tasks.sleep(2500ms)
-      Delivered.note(closed)
-    }),
-  )
+  with_slow_printer([2500ms], () => {
+    fire_every_half_second(40)
+    _ = tasks.sleep(1m)
+  })
 
   expect Delivered.all().sum(closed => closed.contents.accepted) == 40
 }
 
-type Tenths = Int where 0 <= it <= 50
-type Delays = List<Tenths> where 1 <= it.size <= 12
-
-// The printing times repeat for ever. Lines are sent between the tenths of a second, so none ties
-// with the end of an interval.
+// Lines are sent between the tenths of a second, so none ties with the end of an interval.
 test "no report leaves out a line that was waiting to be read" (gaps: Delays, printing: Delays) {
   sim.set_max_delay(0ms)
-  socket = net.listen_udp("127.0.0.1", 8125)
-  var sent_at = List<Moment>()
-  tasks.cancel_when(
-    () => {
-      :ok(application) = Udp.connect("127.0.0.1", 8125) else panic("it couldn't connect")
-      _ = tasks.sleep(50ms)
-      for gap in gaps {
-        _ = tasks.sleep(100ms * gap)
-        expect Udp.write(application, "hits:1|c") is :sent
-        sent_at.push(Clock.now())
-      }
+  sent_at = with_slow_printer(durations(printing), () => {
+    var moments = List<Moment>()
+    _ = tasks.sleep(50ms)
+    for gap in durations(gaps) {
+      _ = tasks.sleep(gap)
+      fire("hits:1|c")
+      moments.push(Clock.now())
+    }
 
-      _ = tasks.sleep(30s)
-    },
-    () => collect(socket, closed => {
-      _ = tasks.sleep(100ms * printing[Delivered.all().size % printing.size])
-      Delivered.note(closed)
-    }),
-  )
+    _ = tasks.sleep(30s)
+    moments
+  })
 
   // By the end of each report, every line that had been sent is counted, and no later one.
   var counted = 0
@@ -107,18 +98,10 @@ test "a gauge is in just its quiet reports, however many intervals are skipped" 
   printing: Delays,
   forget_after: Few,
 ) with Intake = Aggregator.new(1s, forget_after) {
-  socket = net.listen_udp("127.0.0.1", 8125)
-  tasks.cancel_when(
-    () => {
-      :ok(application) = Udp.connect("127.0.0.1", 8125) else panic("it couldn't connect")
-      expect Udp.write(application, "depth:7|g") is :sent
-      _ = tasks.sleep(1m)
-    },
-    () => collect(socket, closed => {
-      _ = tasks.sleep(100ms * printing[Delivered.all().size % printing.size])
-      Delivered.note(closed)
-    }),
-  )
+  with_slow_printer(durations(printing), () => {
+    fire("depth:7|g")
+    _ = tasks.sleep(1m)
+  })
 
   levels = Delivered.all().map(closed => closed.contents.gauges.get("depth", "")?.level)
   expect levels.size > forget_after + 1
@@ -179,7 +162,6 @@ test "each dropped datagram is in one heading, however printing falls behind" (
   printing: Delays,
 ) {
   sim.set_max_delay(0ms)
-  socket = net.listen_udp("127.0.0.1", 8125)
   var lossy = Lossy { bursts: [] }, at = Clock.now() - 50ms
   for (gap, burst) in bursts {
     at += 100ms * gap
@@ -188,13 +170,7 @@ test "each dropped datagram is in one heading, however printing falls behind" (
   }
 
   with Datagrams = copy lossy {
-    tasks.cancel_when(
-      () => { _ = tasks.sleep(2m) },
-      () => collect(socket, closed => {
-        _ = tasks.sleep(100ms * printing[Delivered.all().size % printing.size])
-        Delivered.note(closed)
-      }),
-    )
+    with_slow_printer(durations(printing), () => { _ = tasks.sleep(2m) })
   }
 
   // By the end of each report, every drop so far is counted, and no later one.
