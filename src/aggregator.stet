@@ -42,15 +42,19 @@ pub type Aggregator {
   claim @tally.rejected == @tally.reasons.values().sum()
   claim @open.number >= 0
 
-pub fn Aggregator.new(length: Length, forget_after: QuietLimit? = none) -> Aggregator {
+pub fn Aggregator.new(
+  length: Length,
+  forget_after: QuietLimit? = none,
+  are_drops_known: Bool = true,
+) -> Aggregator {
   claim result.length == length
     and result.forget_after == forget_after
     and identical(result.open, Interval.new())
-    and result.tally == Tally {}
+    and result.tally == Tally { are_drops_known }
   claim result.open.quotas
     == interval.Quotas { names: 50_000, timings: 5_000_000, members: 500_000, tagged: 10_000 }
 
-  Aggregator { length, forget_after }
+  Aggregator { length, forget_after, tally: Tally { are_drops_known } }
 }
 
 // Returns when the interval with this number starts and ends.
@@ -155,7 +159,11 @@ pub fn Aggregator.count_drops(edit self, system_count: u32?) -> u32 {
 
   claim @tally.dropped == old @tally.dropped + result
   claim @tally.are_drops_known == (system_count is not none)
-  claim if system_count is none { result == 0 }
+  claim if system_count is some(count) {
+    @tally.dropped.floor_mod(1 << 32) == count
+  } else {
+    result == 0
+  }
 
   // No drop is counted as a line.
   claim identical(@open, old @open) and @closed == old @closed and @has_options_of(old self)
@@ -163,7 +171,11 @@ pub fn Aggregator.count_drops(edit self, system_count: u32?) -> u32 {
 
   @tally.are_drops_known = system_count is not none
   count = system_count else return 0
-  fresh = u32.wrap(i128(count) - @tally.dropped)
+
+  // The socket's count and the tally both start at 0, and each call brings the tally level with the
+  // count. So the tally's low 32 bits are the last count that the system gave.
+  previous_count = u32.wrap(@tally.dropped)
+  fresh = count -% previous_count
   @tally.dropped = @tally.dropped.checked_add(fresh) else panic("2^63 drops would take millennia")
   fresh
 }

@@ -32,6 +32,8 @@ fn system_drops(socket: net.Socket) -> u32? {
   u32.of(count)
 }
 
+pub fn can_count_drops(socket: net.Socket) -> Bool { system_drops(socket) is not none }
+
 // One task both reads lines and closes intervals, so a late timer can't put a line in the wrong
 // one.
 fn receive(
@@ -94,14 +96,10 @@ fn receive(
   claim before Intake.count_drops(count) {
     last system_drops returned latest
       and count == latest
-      and (count is none
-        or last Intake.advance returned some(_)
-          and after Intake.advance returned _ { system_drops called }
-          and after Intake.count_drops returned _ { Intake.advance called })
+      and last Intake.advance returned some(_)
+      and after Intake.advance returned _ { system_drops called }
+      and after Intake.count_drops returned _ { Intake.advance called }
   }
-
-  // If the system can't tell, the tally says so from the start.
-  if system_drops(socket) is none { _ = Intake.count_drops(none) }
 
   started = Clock.monotonic()
   var start_date = Clock.now(), datagram = List<u8>()

@@ -46,9 +46,16 @@ claim never uses History.recent except [talk.handle_connection]
 
 // The exit code is 2 for a bad option, and 1 for any other failure.
 fn main() {
+  // Until an interval closes, the tally's drops are unknown just if the system couldn't tell.
+  claim before Aggregator.new(_, _, are_drops_known) {
+    last collector.system_drops returned count and are_drops_known == (count is not none)
+  }
+
   Options { udp, tcp, interval, keep, forget_after } = cli.read<Options>("statsd")
   socket = net.listen_udp(udp.host, udp.port)
-  with Intake = Aggregator.new(interval, forget_after), Archive = History.new(keep) {
+  are_drops_known = collector.can_count_drops(socket)
+  with Intake = Aggregator.new(interval, forget_after, are_drops_known),
+      Archive = History.new(keep) {
     has_listened = listener.serve(
       tcp.host,
       tcp.port,
