@@ -1,5 +1,7 @@
 // Reads datagrams from the UDP socket, and publishes each interval when it ends. It never replies,
 // so no application has anything to wait for.
+part collector_terms
+
 import cores
 import net
 import queue
@@ -7,15 +9,23 @@ import sockets { Datagrams }
 import tasks
 import ./aggregator { Intake }
 import ./history { Archive }
+import ./interval { Interval }
 import ./report { Closed }
 
 // No UDP datagram is larger, so none is dropped for its size.
 const max_datagram_size = 65_536
 
-// The calendar only labels intervals, so setting the date can't stretch or repeat one. The labels
-// follow such a change, but not the jitter of reading two clocks, which would leave gaps in them.
-fn corrected(date: Moment, measured: Moment) -> Moment {
-  if (measured - date).abs() < 1s { date } else { measured }
+// When the server started, by the steady clock and by the calendar. The calendar only labels
+// intervals, so setting the date can't stretch or repeat one.
+type ServerStart { time: MonotonicTime, date: Moment }
+
+fn ServerStart.uptime(self) -> Duration { Clock.monotonic() - @time }
+
+// The labels follow a change of date, but not the jitter of reading two clocks, which would leave
+// gaps in them.
+fn ServerStart.correct_date(edit self) {
+  measured = Clock.now() - @uptime()
+  if (measured - @date).abs() >= 1s { @date = measured }
 }
 
 // Adds nothing to `datagram` if none comes in time.
@@ -41,91 +51,72 @@ fn receive(
   unpublished: concurrent fn(take queue.Request<Closed>) -> queue.Response<Closed>,
 ) {
   // Each datagram is added once, just as it came.
-  claim before Udp.receive(_, into, _) {
-    into.is_empty() and Intake.add_datagram.calls.size == Udp.receive.calls.size
-  }
-
-  claim before Intake.add_datagram(bytes) {
-    Intake.add_datagram.calls.size + 1 == Udp.receive.calls.size
-      and last Udp.receive(_, into, _) returned _
-      and bytes == into
-  }
-
-  claim if succeeds { Intake.add_datagram.calls.size == Udp.receive.calls.size }
+  claim before Udp.receive(_, into, _) { into.is_empty() and datagrams_to_add() == 0 }
+  claim before Intake.add_datagram(bytes) { datagrams_to_add() == 1 and was_just_read(bytes) }
+  claim if succeeds { datagrams_to_add() == 0 }
 
   // First the interval is brought up to a time that was read after the datagram was.
-  claim before Intake.add_datagram(_) {
-    after Udp.receive returned _ { Intake.advance called }
-  }
+  claim before Intake.add_datagram(_) { has_advanced_since_read() }
+  claim before Intake.advance(now) { is_uptime_since_read(now) }
 
-  claim before Intake.advance(now) {
-    after Udp.receive returned _ { Clock.monotonic called }
-      and last Clock.monotonic returned time
-      and Clock.monotonic.calls[0].result is some(start)
-      and now == time - start
-  }
+  // Each interval that ends is handed over once, before the datagram is added.
+  claim before hand_over(ended) { intervals_to_hand_over() == 1 and has_just_ended(ended) }
+  claim before hand_over(server_start: given) { is_server_start(given.time) }
+  claim before Intake.add_datagram(_) { intervals_to_hand_over() == 0 }
+  claim never uses queue.put except [hand_over]
+  claim never uses Intake except [Intake.open_until, Intake.advance, Intake.add_datagram, hand_over]
 
-  // After a wait for the queue, it's brought up to date again.
-  claim before Intake.add_datagram(_) {
-    after queue.put returned _ { Intake.skip_to called }
-  }
-
-  claim before Intake.skip_to(now) {
-    after queue.put returned _ { Clock.monotonic called }
-      and last Clock.monotonic returned time
-      and Clock.monotonic.calls[0].result is some(start)
-      and now == time - start
-  }
-
-  // Each interval that closes is put in the queue once, by the call that waits for room.
-  claim before queue.put<Closed>(_, closed) {
-    last Intake.advance returned some(ended) and identical(closed.contents, ended)
-  }
-
-  claim before Intake.add_datagram(_) {
-    queue.put.calls.size == Intake.advance.calls.count(call => call.result is some(some(_)))
-  }
-
-  // Each has the drops that were counted as it closed, and no others are counted.
-  claim before queue.put<Closed>(_, closed) {
-    after Intake.advance returned _ { Intake.count_drops called }
-      and last Intake.count_drops returned fresh
-      and closed.dropped == fresh
-  }
-
-  claim before Intake.count_drops(count) {
-    last system_drops returned latest
-      and count == latest
-      and last Intake.advance returned some(_)
-      and after Intake.advance returned _ { system_drops called }
-      and after Intake.count_drops returned _ { Intake.advance called }
-  }
-
-  started = Clock.monotonic()
-  var start_date = Clock.now(), datagram = List<u8>()
+  var server_start = ServerStart { time: Clock.monotonic(), date: Clock.now() }
+  var datagram = List<u8>()
   datagram.reserve(max_datagram_size + 1)  // Spare room makes receiving twice as fast.
 
   // Yielding gives readers their turn during a flood.
   while tasks.yield_now() {
     datagram.clear()
-    time_left = Intake.open_until() - (Clock.monotonic() - started)
-    read_datagram(socket, edit datagram, time_left)
-
-    now = Clock.monotonic() - started
-    if Intake.advance(now) is some(contents) {
-      dropped = Intake.count_drops(system_drops(socket))
-      (start, end) = Intake.span_of(contents.number)
-      start_date = corrected(start_date, Clock.now() - (Clock.monotonic() - started))
-      closed = Closed { contents, start: start_date + start, end: start_date + end, dropped }
-      _ = queue.put(unpublished, closed)  // This only gives up at a shutdown.
-
-      // The wait may have outlasted the new interval. Closing that too would report it as quiet,
-      // and mean another wait with nothing read.
-      Intake.skip_to(Clock.monotonic() - started)
+    read_datagram(socket, edit datagram, time_left: Intake.open_until() - server_start.uptime())
+    if Intake.advance(server_start.uptime()) is some(ended) {
+      hand_over(ended, socket, edit server_start, unpublished)
     }
 
     Intake.add_datagram(datagram)
   }
+}
+
+// Gives an interval that has ended its drops and its dates, and queues it for printing.
+fn hand_over(
+  take ended: Interval,
+  socket: net.Socket,
+  edit server_start: ServerStart,
+  unpublished: concurrent fn(take queue.Request<Closed>) -> queue.Response<Closed>,
+) {
+  // It's put in the queue once, by the call that waits for room.
+  claim before queue.put<Closed>(_, closed) { identical(closed.contents, old ended) }
+  claim queue.put.calls.size == 1
+
+  // It has the drops that the system has just counted, and no others are counted.
+  claim before queue.put<Closed>(_, closed) { last Intake.count_drops returned closed.dropped }
+  claim before Intake.count_drops(count) { last system_drops returned count }
+  claim Intake.count_drops.calls.size == 1
+
+  // After the wait for the queue, the open interval is brought up to date again.
+  claim after queue.put returned _ { Intake.skip_to called }
+  claim before Intake.skip_to(now) { is_uptime_since_put(now, (old server_start).time) }
+
+  dropped = Intake.count_drops(system_drops(socket))
+  (start, end) = Intake.span_of(ended.number)
+  server_start.correct_date()
+  closed = Closed {
+    contents: ended,
+    start: server_start.date + start,
+    end: server_start.date + end,
+    dropped,
+  }
+
+  _ = queue.put(unpublished, closed)  // This only gives up at a shutdown.
+
+  // The wait may have outlasted the new interval. Closing that too would report it as quiet, and
+  // mean another wait with nothing read.
+  Intake.skip_to(server_start.uptime())
 }
 
 // Sorting and printing a large interval is slow, so another thread does it while lines keep coming.
