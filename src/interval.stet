@@ -4,7 +4,7 @@ part interval_terms
 import ./amount { Amount, Rate, full_rate, max_amount }
 import ./line { Line, Rejection }
 import ./series { Metrics }
-import ./timer { Sample, Timer, Timing }
+import ./timer { Sample, SeriesTimer, Timer, Timing }
 
 // The most that one interval holds. Each kind of metric has its own `names`, so gauges, which
 // outlast it, can't crowd out the rest.
@@ -34,7 +34,7 @@ pub type Interval {
   pub readonly rejected: Int = 0,
   pub readonly counters: Metrics<Amount> = Metrics.new(),
   pub readonly gauges: Metrics<Gauge> = Metrics.new(),
-  pub readonly timers: Metrics<Timer> = Metrics.new(),
+  pub readonly timers: Metrics<SeriesTimer> = Metrics.new(),
   pub readonly sets: Metrics<Set<List<u8>>> = Metrics.new(),
   timing_count: Size = 0,
   member_count: Size = 0,
@@ -143,7 +143,8 @@ fn Interval.time(edit self, name: Str, tags: Str, timing: Timing, rate: Rate) fa
   if @timing_count >= @quotas.timings { fail :too_many_timings }
   sample = Sample { timing, rate }
   if edit @timers.get(name, tags) is some(entry) {
-    if not entry.add(sample) { fail :overflow }
+    proof fitting_weight_is_in_range(entry.count, sample)
+    entry.add(sample)
     prove @timers.sum(each => each.samples.size) == @timing_count + 1 by { cases tags.is_empty() }
   } else {
     @timers.put(name, tags, Timer.new(sample))

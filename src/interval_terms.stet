@@ -67,6 +67,11 @@ spec fn fits(total: Int, value: Int, rate: Int) -> Bool {
     and -max_amount * rate <= total * rate + value * full_rate <= max_amount * rate
 }
 
+// A weight is rounded, but never up past the limit.
+proof fn fitting_weight_is_in_range(count: Int, sample: Sample) {
+  claim if fits(count, amount.one, sample.rate) { count + sample.weight() <= max_amount }
+}
+
 spec fn Quotas.hold_for<T: Copy + Owned>(self, metrics: Metrics<T>) -> Bool {
   metrics.size <= @names and every _, family in metrics.families { family.tagged.size <= @tagged }
 }

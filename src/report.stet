@@ -1,11 +1,11 @@
 // Writes a closed interval, or the tally, as the lines that readers get.
 import time
 import ./aggregator { Tally }
-import ./amount { Sum }
+import ./amount
 import ./interval { Interval }
 import ./line { Rejection }
 import ./series { Family, Metrics }
-import ./timer { Sample }
+import ./timer { Timer }
 import ./totals
 
 // An interval that has ended, with the dates that it covers, and how many datagrams the system has
@@ -21,11 +21,9 @@ fn add_heading(edit text: Text, closed: Closed) {
   text.add("\n")
 }
 
-fn describe_timer(count: Sum, samples: [Sample]) -> Text {
-  proved require not samples.is_empty() and count == timer.weight_of(samples)
-
-  summary = timer.summarize(samples, count)
-  var text = "count={amount.text(count)} samples={samples.size}"
+fn describe_timer(entry: Timer) -> Text {
+  summary = entry.summarize()
+  var text = "count={amount.text(entry.count)} samples={entry.samples.size}"
   text.add(" min={amount.text(summary.min)} p50={amount.text(summary.p50)}")
   text.add(" p90={amount.text(summary.p90)} p95={amount.text(summary.p95)}")
   text.add(" p99={amount.text(summary.p99)} max={amount.text(summary.max)}")
@@ -77,8 +75,8 @@ pub fn render(closed: Closed) -> Text {
     edit text,
     "timer",
     contents.timers,
-    entry => describe_timer(entry.count, entry.samples),
-    family => describe_timer(totals.timer_count(family), totals.all_samples(family)),
+    entry => describe_timer(entry),
+    family => describe_timer(totals.timer_total(family)),
   )
   add_metrics(
     edit text,

@@ -3,7 +3,8 @@
 part timer_terms
 
 import big
-import ./amount { Amount, Rate, Sum }
+import ./amount { Amount, Rate, Sum, max_amount }
+import ./line { Rejection }
 
 // In millionths of a millisecond, up to 10^12 ms.
 pub type Timing = Int where 0 <= it <= max_timing
@@ -22,17 +23,29 @@ pub fn Sample.weight(self) -> Amount {
   amount.scale(amount.one, @rate) else never
 }
 
-// `count` estimates how many events there were, including those that weren't sampled.
-pub type Timer { pub readonly count: Amount, pub readonly samples: List<Sample> }
+// The samples of one series, or of a name's total. `count` estimates how many events there were,
+// including those that weren't sampled.
+pub type Timer { pub readonly count: Sum, pub readonly samples: List<Sample> }
   claim not @samples.is_empty() and @count == weight_of(@samples)
 
-pub fn Timer.new(first: Sample) -> Timer { Timer { count: first.weight(), samples: [first] } }
+// Only a total's count may pass the limit on an Amount.
+pub type SeriesTimer = Timer where -max_amount <= it.count <= max_amount
 
-// Returns false, and changes nothing, if the count would overflow.
-pub fn Timer.add(edit self, sample: Sample) -> Bool {
-  @count = Amount.of(@count + sample.weight()) else return false
+pub fn Timer.new(first: Sample) -> SeriesTimer { Timer { count: first.weight(), samples: [first] } }
+
+// Weighing the samples again would be slow, so the caller gives their count.
+pub fn Timer.from_samples(take samples: List<Sample>, count: Sum) -> Timer {
+  proved require not samples.is_empty() and count == weight_of(samples)
+
+  Timer { count, samples }
+}
+
+pub fn Timer.add(edit self, sample: Sample) fails Rejection {
+  claim fails == (old @count + sample.weight() > max_amount)
+  claim if fails reason { reason == :overflow and identical(self, old self) }
+
+  @count = Amount.of(@count + sample.weight()) else fail :overflow
   @samples.push(sample)
-  true
 }
 
 pub data Summary {
@@ -45,18 +58,19 @@ pub data Summary {
   mean: Timing,
 }
 
-fn percentile(ranked: [Sample], count: Sum, percent: Percent) -> Timing {
-  proved require not ranked.is_empty() and count == weight_of(ranked) and is_ranked(ranked)
-  claim is_percentile(result, ranked, percent)
+fn Timer.percentile(self, percent: Percent) -> Timing {
+  proved require is_ranked(@samples)
+  claim is_percentile(result, @samples, percent)
 
-  needed = count.mul_div(percent, 100, :ceiling) else never
-  var below = count
+  needed = @count.mul_div(percent, 100, :ceiling) else never
+  var below = @count
 
   // The percentiles are nearer to the top.
-  for at, sample in reverse ranked {
-    invariant below == weight_of(ranked[..at]) and below >= needed
+  for at, sample in reverse @samples {
+    invariant below == weight_of(@samples[..at]) and below >= needed
 
     below -= sample.weight()
+    proof weight_at_rank(@samples, at)
     if below < needed { return sample.timing }
   }
 
@@ -80,35 +94,40 @@ fn weighted_sum(samples: [Sample]) -> big.Integer {
   large.add(big.Integer.from_i128(small))
 }
 
-fn mean(samples: [Sample], count: Sum) -> Timing {
-  proved require not samples.is_empty() and count == weight_of(samples)
-  claim is_mean(result, samples)
+fn Timer.mean(self) -> Timing {
+  claim is_mean(result, @samples)
 
-  quotient = weighted_sum(samples).div_rounded(big.Integer.from_i128(count), :half_even) else never
-  proof mean_is_between(quotient.value(), samples, 0, max_timing)
+  quotient =
+    weighted_sum(@samples).div_rounded(big.Integer.from_i128(@count), :half_even) else never
+  proof mean_is_between(quotient.value(), @samples, 0, max_timing)
   quotient.to_int() else never
 }
 
-pub fn summarize(samples: [Sample], count: Sum) -> Summary {
-  proved require not samples.is_empty() and count == weight_of(samples)
-  claim is_percentile(result.p50, samples, 50) and is_percentile(result.p90, samples, 90)
-  claim is_percentile(result.p95, samples, 95) and is_percentile(result.p99, samples, 99)
-  claim was_sent(result.min, samples) and was_sent(result.max, samples)
-  claim every sample in samples { result.min <= sample.timing <= result.max }
-  claim is_mean(result.mean, samples)
+pub fn Timer.summarize(self) -> Summary {
+  claim is_percentile(result.p50, @samples, 50) and is_percentile(result.p90, @samples, 90)
+  claim is_percentile(result.p95, @samples, 95) and is_percentile(result.p99, @samples, 99)
+  claim was_sent(result.min, @samples) and was_sent(result.max, @samples)
+  claim every sample in @samples { result.min <= sample.timing <= result.max }
+  claim is_mean(result.mean, @samples)
   claim result.min <= result.mean <= result.max by {
-    mean_is_between(result.mean, samples, result.min, result.max)
+    mean_is_between(result.mean, @samples, result.min, result.max)
   }
 
-  var ranked = copy samples
-  ranked.sort_by_int(sample => sample.timing)
+  var ranked = copy self
+  ranked.samples.sort_by_int(sample => sample.timing)
+
+  // Sorting changes no weight, so the ranked samples have the same percentiles.
+  prove every top: Int {
+    weight_up_to(top, ranked.samples) == weight_up_to(top, @samples)
+  }
+
   Summary {
-    min: ranked[0].timing,
-    p50: percentile(ranked, count, 50),
-    p90: percentile(ranked, count, 90),
-    p95: percentile(ranked, count, 95),
-    p99: percentile(ranked, count, 99),
-    max: ranked[ranked.size - 1].timing,
-    mean: mean(samples, count),
+    min: ranked.samples[0].timing,
+    p50: ranked.percentile(50),
+    p90: ranked.percentile(90),
+    p95: ranked.percentile(95),
+    p99: ranked.percentile(99),
+    max: ranked.samples[@samples.size - 1].timing,
+    mean: @mean(),
   }
 }

@@ -3,7 +3,7 @@ import ./amount { full_rate }
 fn summary_at(samples: [Sample]) -> Summary {
   var count: Sum = 0
   for sample in samples { count += sample.weight() }
-  summarize(samples, count)
+  Timer.from_samples(samples, count).summarize()
 }
 
 fn summary_of(timings: [Timing], rate: Rate = full_rate) -> Summary {

@@ -31,6 +31,20 @@ spec fn is_mean(chosen: Int, samples: [Sample]) -> Bool {
     or (twice_error == weight or twice_error == -weight) and chosen % 2 == 0
 }
 
+// The samples up to this one are all at or below its timing, and only earlier ones can be below it.
+proof fn weight_at_rank(ranked: [Sample], at: Int) {
+  require is_ranked(ranked) and 0 <= at < ranked.size
+
+  spec top = ranked[at].timing
+  claim weight_up_to(top, ranked) >= weight_of(ranked[..at + 1])
+  claim weight_up_to(top - 1, ranked) <= weight_of(ranked[..at])
+
+  prove weight_up_to(top, ranked[..at + 1]) == weight_of(ranked[..at + 1])
+  prove weight_up_to(top, ranked[at + 1..]) >= 0
+  prove weight_up_to(top - 1, ranked[at..]) == 0
+  prove weight_up_to(top - 1, ranked[..at]) <= weight_of(ranked[..at])
+}
+
 proof fn time_is_between(samples: [Sample], low: Timing, high: Timing) {
   require every sample in samples { low <= sample.timing <= high }
   decreases samples.size

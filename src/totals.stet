@@ -6,7 +6,7 @@ import ./amount { Amount, Sum }
 import ./interval { Interval }
 import ./line { Line }
 import ./series { Family }
-import ./timer { Sample, Timer }
+import ./timer { Sample, SeriesTimer, Timer }
 
 fn add_up<T: Copy>(family: Family<T>, measure: fn(T) -> Amount) -> Sum {
   claim result == family.sum(measure)
@@ -28,24 +28,20 @@ pub fn counter_total(family: Family<Amount>) -> Sum {
   add_up(family, count => count)
 }
 
-pub fn timer_count(family: Family<Timer>) -> Sum {
-  claim result == family.sum(entry => entry.count)
+pub fn timer_total(family: Family<SeriesTimer>) -> Timer {
+  // As a `proved require`, this would make every proof about a Timer rest on those about printing.
+  require family.size() > 0
 
-  add_up(family, entry => entry.count)
-}
-
-pub fn all_samples(family: Family<Timer>) -> List<Sample> {
+  claim result.count == family.sum(entry => entry.count)
+  claim result.samples.size == family.sum(entry => entry.samples.size) >= family.size()
   claim every sample: Sample {
-    result.count_of(sample) == family.sum(entry => entry.samples.count_of(sample))
+    result.samples.count_of(sample) == family.sum(entry => entry.samples.count_of(sample))
   }
-
-  claim result.size == family.sum(entry => entry.samples.size) >= family.size()
-  claim timer.weight_of(result) == family.sum(entry => entry.count)
 
   var samples = List<Sample>()
   if family.untagged is some(entry) { samples.extend(entry.samples) }
   for _, entry in family.tagged { samples.extend(entry.samples) }
-  samples
+  Timer.from_samples(samples, count: add_up(family, entry => Amount(entry.count)))
 }
 
 // The members are borrowed, since one name may have the interval's whole quota of them.
