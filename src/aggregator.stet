@@ -52,7 +52,7 @@ pub fn Aggregator.new(
     and identical(result.open, Interval.new())
     and result.tally == Tally { are_drops_known }
   claim result.open.quotas
-    == interval.Quotas { names: 50_000, timings: 5_000_000, members: 500_000, tagged: 10_000 }
+    == interval.Quotas { series: 50_000, timings: 5_000_000, members: 500_000, tagged: 10_000 }
 
   Aggregator { length, forget_after, tally: Tally { are_drops_known } }
 }

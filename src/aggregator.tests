@@ -47,7 +47,7 @@ test "damage to one line doesn't touch its neighbors" (kind: Kind, value: [u8], 
 }
 
 test "a line that's over a limit costs only itself" {
-  var state = Aggregator { length: 10s, open: Interval.new(interval.Quotas { names: 1 }) }
+  var state = Aggregator { length: 10s, open: Interval.new(interval.Quotas { series: 1 }) }
   state.add_datagram("hits:1e20|c\nviews:1|c\nhits:1|c\nhits:-1e20|c\nhits:2|c")
   expect state.open.counters == untagged([("hits", 2 * one)])
   expect (state.open.accepted, state.open.rejected) == (3, 2)

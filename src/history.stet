@@ -1,6 +1,9 @@
 // The reports of the latest intervals. Each is written once, and shared by all of its readers.
 import tasks
 
+// Only a single report that's larger than this can take the history past it.
+const max_history_bytes = 256 << 20
+
 // A reply keeps its reports after the history has dropped them. So all the replies together hold at
 // most this much more than the history can.
 const max_lag_bytes = 256 << 20
@@ -26,7 +29,7 @@ pub spec fn Selection.chosen(self) -> [Frozen<Text>] { @reports.map(report => re
 
 pub type History {
   keep: Keep,
-  max_bytes: Size = 256 << 20,
+  max_bytes: Size = max_history_bytes,
   reports: Frozen<Reports> = Frozen.of(Deque()),
   bytes: Int = 0,
   finished_bytes: Total = 0,  // This includes the reports that it has dropped.

@@ -6,10 +6,10 @@ import ./line { Line, Rejection }
 import ./series { Metrics }
 import ./timer { Sample, SeriesTimer, Timer, Timing }
 
-// The most that one interval holds. Each kind of metric has its own `names`, so gauges, which
+// The most that one interval holds. Each kind of metric has its own `series`, so gauges, which
 // outlast it, can't crowd out the rest.
 pub data Quotas {
-  names: Size = 50_000,       // series of one kind, tagged or not
+  series: Size = 50_000,      // of one kind, tagged or not
   timings: Size = 5_000_000,  // over all series
   members: Size = 500_000,    // over all series
   tagged: Size = 10_000,      // tagged series of one kind and name
@@ -73,10 +73,11 @@ pub fn Interval.successor(self, number: Int, forget_after: QuietLimit?) -> Inter
 
 pub fn Interval.renumber(edit self, number: Int) { @number = number }
 
-// Fails unless the series has a place, or can be given one.
+// Fails unless the series has a place, or can be given one. Readers know the limit on a kind's
+// series as `too_many_names`.
 fn Quotas.admit<T: Copy + Owned>(self, name: Str, tags: Str, metrics: Metrics<T>) fails Rejection {
   is_name_full = not tags.is_empty() and metrics.tagged_count(name) >= @tagged
-  if (is_name_full or metrics.size >= @names) and not metrics.has(name, tags) {
+  if (is_name_full or metrics.size >= @series) and not metrics.has(name, tags) {
     fail if is_name_full { :too_many_series } else { :too_many_names }
   }
 }

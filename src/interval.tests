@@ -66,9 +66,9 @@ test "a line that would overflow a timer's count is rejected" {
   gathered.expect_rejection("db:1|ms", :overflow)
 }
 
-test "each kind has its own quota of names, and a known name still counts" {
+test "each kind has its own quota of series, and a known one still counts" {
   kinds = ["c", "g", "ms", "s"]
-  var gathered = interval_of([], Quotas { names: 2 })
+  var gathered = interval_of([], Quotas { series: 2 })
   for kind in kinds {
     for name in ["{kind}1", "{kind}2", "{kind}1"] { gathered.add(line.parse("{name}:1|{kind}")) }
     gathered.expect_rejection("new:{each("1", "+1")}|{kind}", :too_many_names)
@@ -97,7 +97,7 @@ test "sets share a quota of members, which a repeat doesn't use" {
 test "each series takes a place of its own" {
   kind = each("c", "g", "ms", "s")
   lines = ["", "|#x,y", "|#y,x", "|#"].map(tags => "a:1|{kind}{tags}")
-  var gathered = interval_of(lines.map(text => text[..]), Quotas { names: 2 })
+  var gathered = interval_of(lines.map(text => text[..]), Quotas { series: 2 })
   gathered.expect_rejection(each("a:1|{kind}|#x", "b:1|{kind}|#x,y"), :too_many_names)
 }
 
@@ -125,7 +125,7 @@ test "a gauge that's carried over uses its name's quota until it's forgotten" {
 }
 
 test "a line that's over both quotas of series is blamed on its name's" {
-  var gathered = interval_of(["a:1|c|#x"], Quotas { names: 1, tagged: 1 })
+  var gathered = interval_of(["a:1|c|#x"], Quotas { series: 1, tagged: 1 })
   gathered.expect_rejection("a:1|c|#y", :too_many_series)
   gathered.expect_rejection(each("a:1|c", "b:1|c|#y"), :too_many_names)
 }

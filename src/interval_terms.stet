@@ -73,7 +73,7 @@ proof fn fitting_weight_is_in_range(count: Int, sample: Sample) {
 }
 
 spec fn Quotas.hold_for<T: Copy + Owned>(self, metrics: Metrics<T>) -> Bool {
-  metrics.size <= @names and every _, family in metrics.families { family.tagged.size <= @tagged }
+  metrics.size <= @series and every _, family in metrics.families { family.tagged.size <= @tagged }
 }
 
 // Whether the line would make a tagged series of a name that has all that it may.
@@ -83,7 +83,7 @@ spec fn Quotas.is_runaway<T: Copy + Owned>(self, input: Line, metrics: Metrics<T
 
 // Whether the line's series has a place already, or there's one for it.
 spec fn Quotas.have_place<T: Copy + Owned>(self, input: Line, metrics: Metrics<T>) -> Bool {
-  metrics.has(input.name, input.tags) or metrics.size < @names and not @is_runaway(input, metrics)
+  metrics.has(input.name, input.tags) or metrics.size < @series and not @is_runaway(input, metrics)
 }
 
 // Whether the line's series is new, and this is the reason that there's no place for it.
@@ -97,7 +97,7 @@ spec fn Quotas.deny<T: Copy + Owned>(
     and if @is_runaway(input, metrics) {
       reason == :too_many_series
     } else {
-      reason == :too_many_names and metrics.size == @names
+      reason == :too_many_names and metrics.size == @series
     }
 }
 
