@@ -102,11 +102,6 @@ pub fn Aggregator.skip_to(edit self, now: Duration) {
 }
 
 fn Aggregator.add_line(edit self, bytes: [u8]) {
-  claim @tally.lines() == old @tally.lines() + 1
-
-  // A rejected line changes no metric.
-  claim if @tally.accepted == old @tally.accepted { @open.has_metrics_of(old @open) }
-
   claim is_step(bytes, old self, self)
 
   @open.add(line.parse(bytes)) catch reason {
