@@ -91,6 +91,7 @@ pub fn scale(value: Amount, rate: Rate) -> Amount? {
   claim if result is some(estimate) { is_scaled(estimate, value, rate) }
   claim if -max_amount * rate <= value * full_rate <= max_amount * rate { result is not none }
 
+  // Rounding can't take the estimate past the limit.
   proof quotient_fits(value.abs() * full_rate, rate)
   Amount.of(try value.mul_div(full_rate, rate, :half_even))
 }

@@ -89,6 +89,8 @@ proof fn fraction_reads_back(sign: [u8], whole: Int, fraction: Int, places: Int)
   number_reads_back(fraction, places)
   prove zero_padded(fraction, places).size == places by { cases places }
   digits_join(decimal(whole), zero_padded(fraction, places))
+
+  // Read as one number and shifted to six places, the digits give the magnitude.
   prove mantissa_value(mantissa, 6) == (whole * pow10(places) + fraction) * pow10(6 - places)
   prove (whole * pow10(places) + fraction) * pow10(6 - places) == magnitude
 

@@ -76,6 +76,8 @@ pub fn wanted_runs(report: [u8], prefix: Prefix) -> List<Run> {
   while at < report.size {
     // The types before `at` are done.
     invariant every run in runs { run.end <= at }
+
+    // Of those, the runs have just the lines that were asked for.
     invariant if is_in_order(report) {
       every i in 0..at { cover(runs, i) == is_asked_for(report, prefix.bytes, i) }
     }

@@ -38,11 +38,6 @@ proof fn weight_at_rank(ranked: [Sample], at: Int) {
   spec top = ranked[at].timing
   claim weight_up_to(top, ranked) >= weight_of(ranked[..at + 1])
   claim weight_up_to(top - 1, ranked) <= weight_of(ranked[..at])
-
-  prove weight_up_to(top, ranked[..at + 1]) == weight_of(ranked[..at + 1])
-  prove weight_up_to(top, ranked[at + 1..]) >= 0
-  prove weight_up_to(top - 1, ranked[at..]) == 0
-  prove weight_up_to(top - 1, ranked[..at]) <= weight_of(ranked[..at])
 }
 
 proof fn time_is_between(samples: [Sample], low: Timing, high: Timing) {

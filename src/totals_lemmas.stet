@@ -14,8 +14,6 @@ spec fn sum_of<T: Copy>(entries: SpecMap<Text, T>, measure: fn(T) -> Int) -> Int
 proof fn one_entry_less<T: Copy>(entries: SpecMap<Text, T>, key: Text, measure: fn(T) -> Int) {
   claim sum_of(entries.without(key), measure)
     == sum_of(entries, measure) - measured(entries.get(key), measure)
-
-  map_sum_without(entries.entry_list(), key, entry => measure(entry.value))
 }
 
 // The order of a map's entries doesn't change their sum.
@@ -29,6 +27,8 @@ proof fn sums_agree<T: Copy>(a: SpecMap<Text, T>, b: SpecMap<Text, T>, measure: 
 
   if a.size() + b.size() > 0 {
     spec key = if a.size() > 0 { a.entry_list()[0].key } else { b.entry_list()[0].key }
+
+    // One key adds the same to both sums, and the rest agree by induction.
     one_entry_less(a, key, measure)
     one_entry_less(b, key, measure)
     sums_agree(a.without(key), b.without(key), measure)
