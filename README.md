@@ -1,23 +1,33 @@
 # StatsD interval aggregator
 
-A StatsD server. Applications fire lines at it over UDP and never get a reply. It folds their
-counters, gauges, timers and sets into fixed intervals, which readers fetch over TCP.
+This is a StatsD server, for a team that wants to measure its applications without ever making them
+wait. An application sends it short lines of text over UDP, such as `hits:1|c` for one more hit, and
+never gets a reply. The server totals counters, tracks gauges, ranks timings and counts the distinct
+members of sets. Every ten seconds it closes an *interval* and writes a report of it. A *reader*,
+such as a dashboard, connects over TCP to fetch the latest reports and a tally of rejected lines.
+
+The arithmetic is proved, and so is the rule that every line that's read counts in exactly one
+interval. Putting a report together and reading a command are only tested. The last two sections
+have the details.
 
 ## Running it
 
-    stet build
-    ulimit -n 10000
-    tmp/main --udp 127.0.0.1:8125 --tcp 127.0.0.1:8126
+Paste all of this into bash, in the project's folder. It builds the server, starts it in the
+background, sends it seven lines, waits for the first interval to end, fetches the report and stops
+the server.
 
-`--interval` is from `1s` to `1h` (`10s` by default), and `--keep` is how many intervals readers can
-fetch (60 by default). Try it from bash, straight after starting it:
+```bash
+stet build
+(ulimit -n 10000; exec tmp/main --udp 127.0.0.1:8125 --tcp 127.0.0.1:8126) &
+sleep 1
+echo -n $'hits:1|c|#route:/cart,env:prod\nhits:4|c|#route:/pay' > /dev/udp/127.0.0.1/8125
+echo -n $'hits:3|c|@0.1\ndepth:7|g\ndb:12.5|ms\nusers:ann|s\noops' > /dev/udp/127.0.0.1/8125
+sleep 10
+(exec 3<>/dev/tcp/127.0.0.1/8126; echo recent >&3; sed '/^end$/q' <&3)
+kill $!
+```
 
-    echo -n $'hits:1|c|#route:/cart,env:prod\nhits:4|c|#route:/pay' > /dev/udp/127.0.0.1/8125
-    echo -n $'hits:3|c|@0.1\ndepth:7|g\ndb:12.5|ms\nusers:ann|s\noops' > /dev/udp/127.0.0.1/8125
-    sleep 10
-    exec 3<>/dev/tcp/127.0.0.1/8126; echo recent >&3; sed '/^end$/q' <&3
-
-That prints:
+After the messages from the build and the server, it prints this report, with your own dates:
 
     interval 0 start=2027-01-06T09:00:00.000Z end=2027-01-06T09:00:10.000Z accepted=6 rejected=1
     counter hits 30
@@ -29,12 +39,18 @@ That prints:
     set users 1
     end
 
-Gauges are kept for good, and once there are 50,000 every new one is rejected. So if their names or
-tags come and go, as they do when they're named after pods, add `--forget-after N`, with N from 1 to
-100000. A gauge is then forgotten once it has been reported in N quiet intervals in a row, meaning
-intervals that accepted no line for it. The option doesn't suit a gauge that's only moved now and
-then, since a move after it's forgotten starts from 0. Send such a gauge `+0` every interval, or
-leave the option off.
+The line `hits:3|c|@0.1` was sampled at one in ten, so it added 30. `hits|*` is the total of all the
+`hits`, whatever their tags, and `oops` is the line that was rejected.
+
+`--interval` sets how long an interval lasts, from `1s` to `1h` (`10s` by default). `--keep` sets
+how many intervals readers can fetch (60 by default).
+
+Gauges are kept for good, and there's room for 50,000, or for 10,000 tagged ones of one name. So if
+their names or tags come and go, as they do when they're named after pods, add `--forget-after N`,
+with N from 1 to 100000. A gauge is then forgotten once it has been reported in N quiet intervals in
+a row, meaning intervals that accepted no line for it. The option doesn't suit a gauge that's only
+moved now and then, since a move after it's forgotten starts from 0. Send such a gauge `+0` every
+interval, or leave the option off.
 
 ## Sending
 
@@ -120,18 +136,50 @@ an interval. After that it's disconnected.
 
 ## Limits
 
+Some lines don't mean what you might expect:
+
+- A name ends at its first colon. So `Shop::Cart:1|c` is rejected, and `Shop::Cart:ann|s` adds a
+  member to the set `Shop`.
+- Packed values, as in `d:1:2|ms`, are rejected. So are tags with spaces or non-ASCII text.
+- `temp:-5|g` is a move, so sending it three times gives -15. To set a negative level, send
+  `temp:0|g` first.
+- A value is rounded to a millionth before it's scaled, so 0.0000004 adds 0 at any rate.
+
+An interval and the history have only so much room:
+
+- One busy name can use the whole quota of timings or members, and other names then get no line.
+- Quotas don't grow with `--interval`. With `1h`, a steady 1,400 timings a second fill theirs.
+- Five names with a runaway tag can take all 50,000 places of their type.
+- Without `--forget-after`, dead gauges lock out their own name at 10,000 tagged series, well before
+  the 50,000. Its new tagged series are then rejected until a restart.
+- The history holds 256 MiB, so reports of over about 4.5 MB leave it with fewer than 60. With the
+  longest names and tags a report can be about 180 MB, and the history then has only one.
+
+These matter to whoever runs the server:
+
 - Nothing is saved across a restart: not the history, the open interval, the gauges or the tally.
-- There are no accounts, so both ports belong on a trusted network.
+- There are no accounts, so both ports belong on a trusted network. Readers have no cap of their
+  own, and one address may take every place.
 - The server doesn't fit itself to the machine's memory. With less than the figure below, it may be
   killed.
-- Five names with a runaway tag can take all 50,000 places of their type.
-- With the longest names and tags a report can be about 180 MB, and the history then has only one.
-- Quotas don't grow with `--interval`. With `1h`, a steady 1,400 timings a second fill theirs.
-- Readers have no cap of their own, and one address may take every place. They share a core with the
-  lines, so hundreds of greedy ones can make the system drop datagrams.
+- A suspension shows as a dip and then a spike. The lines that arrive meanwhile count in the
+  interval in which the server wakes and reads them.
+- Readers share a core with the lines. At 200,000 datagrams a second, even one greedy reader, which
+  fetches without a pause, causes drops, and a prefix can cause more. Over 25 runs the owner's
+  median loss was 0.5% beside `recent 60`, and 1.5% beside `recent 60 z` sent 100 at a time. So
+  slow/prefix_reader.py passed its first half, at 100,000 a second, and failed at 200,000.
 
-On a four-core machine it took 200,000 one-line datagrams a second, and a million lines a second in
-batches of 40, and lost none. Those had no tags. A line with three tags takes about twice the work.
+## Speed
+
+These figures were measured in January 2027 on a four-core machine, with the sender on the same
+machine and no reader. Each is the median of three runs of 25 seconds, over 1,000 names. No run lost
+a line. The last two columns show how much of one core the server used.
+
+| What was sent each second | Plain lines | With three tags and a rate |
+|-|-|-|
+| 200,000 datagrams of one line, of all four types | 68% | 75% |
+| 1,000,000 lines in batches of 40, of all four types | 36% | 68% |
+| 480,000 timings in batches of 40, which nearly fills their quota | 19% | 41% |
 
 ## Memory
 
@@ -148,10 +196,10 @@ another 256 MiB.
 
 ## What's proved
 
-The proofs start once a datagram has been read. For those that are dropped, they start from the
-system's own count.
+`stet prove` checks the promises in this section for every possible input. The proofs start once a
+datagram has been read. For those that are dropped, they start from the system's own count.
 
-From a datagram's bytes to the open interval:
+These promises cover the way from a datagram's bytes to the open interval:
 
 - A line is read just as "Sending" says, and no other line is accepted. Its number and rate are
   their exact values, rounded once. That a timing has to be from 0 to 10^12 is only tested.
@@ -166,7 +214,7 @@ From a datagram's bytes to the open interval:
 - Each datagram that's read is added once, to the interval that the server's clock is then in.
 - Lines come in no other way, and the server sends nothing over UDP.
 
-From one interval to the next:
+These cover the step from one interval to the next:
 
 - Every line that's read counts in exactly one interval. So the tally's `accepted` and `rejected`
   are the sums over all intervals, including the open one and those that the history has dropped.
@@ -178,7 +226,7 @@ From one interval to the next:
   option it has them all. An interval that the server skipped isn't a quiet one.
 - An interval stays within its quotas, including each name's 10,000 tagged series.
 
-From a closed interval to a reader:
+These cover the way from a closed interval to a reader:
 
 - Each closed interval is queued for printing once. Each that leaves the queue is added to the
   history once, as a report, unless printing gives up. That the queue passes them all on in order,
@@ -198,6 +246,11 @@ From a closed interval to a reader:
 - A reply is due to be cut off just when the reports finished since it began total over 256 MiB.
   That it's then cut off, and its memory freed, is only tested.
 
+**One promise rests on library code that isn't proved.** It's that each interval that leaves the
+queue is added to the history once, as its report. Printing puts names and tags in order with the
+library's `sort_by`, and the proof assumes that this works as its authors say. The other promises
+don't rest on such code, though they all trust the compiler, its runtime and the operating system.
+
 **Putting a report together is only tested.** That covers giving every series a line, choosing which
 names get a total, putting each name and figure in its place, and the order of the lines.
 Reading a command, including its N and PREFIX, is only tested too.
@@ -207,16 +260,18 @@ or intervals passing 2^63. Running out of memory or a failed UDP socket can.
 
 ## What's only tested
 
-Besides what's named above:
+`stet test --scripts` runs the tests. Besides what's named above, these things are only tested:
 
-- The options and starting up, waking when a quiet interval ends, and an interval's dates.
-- That the largest datagrams are read, and that lines are still read while printing is behind.
-- Asking the system for its count of drops.
-- Printing the tally, ending a reply, turning away HTTP and TLS, and the time limits on readers.
-- That neither a slow reader nor printing holds up the rest, that a prefix's lines are found without
-  going through the report, and that a prefix costs no more datagrams than a plain `recent`.
-- That a long history or a large match costs a reader no more memory, and that a forgotten series'
-  memory is freed.
+- The server reads its options, starts up, wakes when a quiet interval ends, and dates each report.
+- It reads the largest datagrams, and still reads lines while printing is behind.
+- It asks the system for its count of drops.
+- It prints the tally, ends each reply, turns away HTTP and TLS, and keeps readers to their time
+  limits.
+- Neither a slow reader nor printing holds up the rest. A prefix's lines are found without going
+  through the report, and at 100,000 datagrams a second a prefix costs no more of them than a plain
+  `recent`.
+- A long history or a large match costs a reader no more memory, and a forgotten series' memory is
+  freed.
 
 The tests compare reports and the whole server's replies with a slow model, race senders and readers
 on a simulated network, and make printing fall behind. Scripts fill every quota in the built
@@ -224,4 +279,4 @@ program, with and without tags, flood it, suspend it, stall its readers and take
 place. Those in slow/ take over a minute, so they're run by hand.
 
 The 4 GB isn't proved. slow/memory_ceiling.py measures the peak, and fails if a quarter of the
-figure isn't left. Nothing checks the speed figures, which were measured once.
+figure isn't left. No test checks the speed figures.
